@@ -1,5 +1,6 @@
 // Lines up what was typed with the original, and explains it by the fewest mistakes.
 import ./keyboard
+import ./distance { fewest_mistakes }
 
 // What happened at one point of a line, and how many letters of each text that takes up. If two
 // explanations need equally few mistakes, the kind that's listed first is taken to be likelier.
@@ -41,7 +42,31 @@ fn Copying.allows(self, kind: Kind, i: Size, j: Size) -> Bool {
 // The best step to take from some point, and how many mistakes there are from there to the end.
 data Choice { kind: Kind, mistakes: Int }
 
+spec fn Copying.fewest_from(self, i: Int, j: Int) -> Int {
+  fewest_mistakes(@line, @typed, @is_finished, i, j)
+}
+
+spec fn Copying.is_best(self, choice: Choice, i: Size, j: Size) -> Bool {
+  kind = choice.kind
+  if choice.mistakes != @fewest_from(i, j) { return false }
+  if @ends_at(i, j) { return true }
+  @allows(kind, i, j)
+    and choice.mistakes == kind.mistakes + @fewest_from(i + kind.of_line, j + kind.of_typed)
+}
+
+// Whether the plan has the best choice for every point that comes after this one.
+spec fn Copying.is_planned_after(self, plan: [List<Choice>], i: Int, j: Int) -> Bool {
+  plan.size == @line.size + 1 and every row in 0..plan.size {
+    plan[row].size == @typed.size + 1 and every column in 0..=@typed.size {
+      if row > i or (row == i and column > j) { @is_best(plan[row][column], row, column) }
+    }
+  }
+}
+
 fn Copying.choose(self, plan: [List<Choice>], i: Size, j: Size) -> Choice {
+  proved require i <= @line.size and j <= @typed.size and @is_planned_after(plan, i, j)
+  claim @is_best(result, i, j)
+
   if @ends_at(i, j) { return Choice { kind: :correct, mistakes: 0 } }
   var best: Choice? = none
   for kind in Kind.all {
@@ -56,6 +81,8 @@ fn Copying.choose(self, plan: [List<Choice>], i: Size, j: Size) -> Choice {
 
 // Makes a choice for every two positions, working back from the ends of the texts.
 fn Copying.plan(self) -> List<List<Choice>> {
+  claim @is_planned_after(result, 0, -1)
+
   blank_row = List.filled(@typed.size + 1, Choice { kind: :correct, mistakes: 0 })
   var plan = List.filled(@line.size + 1, blank_row)
   for i in reverse 0..=@line.size {
@@ -66,9 +93,19 @@ fn Copying.plan(self) -> List<List<Choice>> {
 }
 
 pub fn Copying.align(self) -> List<Step> {
+  claim result.count(step => step.is_mistake()) == @fewest_from(0, 0)
+  claim every step in result { @allows(step.kind, step.line_at, step.typed_at) }
+  claim if @is_finished {
+    result.count(step => step.kind == :skipped) >= @line.size - @typed.size
+  }
+
   plan = @plan()
   var steps = List<Step>(), i: Size = 0, j: Size = 0
   while not @ends_at(i, j) {
+    invariant i <= @line.size and j <= @typed.size
+    invariant steps.count(step => step.is_mistake()) + @fewest_from(i, j) == @fewest_from(0, 0)
+    invariant steps.count(step => step.kind == :skipped) >= i - j
+
     kind = plan[i][j].kind
     steps.push(Step { kind, line_at: i, typed_at: j })
     i += kind.of_line
@@ -76,4 +113,34 @@ pub fn Copying.align(self) -> List<Step> {
   }
 
   steps
+}
+
+// Leaving out any one letter of any line is exactly one mistake, and it's called a skip.
+pub proof fn one_skip_is_one_mistake(copying: Copying, skipped: Size) {
+  require copying.is_finished and skipped < copying.line.size
+  require copying.typed == copying.line.without(skipped)
+  claim copying.align().count(step => step.is_mistake()) == 1
+  claim copying.align().count(step => step.kind == :skipped) == 1
+
+  distance.exact_copy_has_none(copying.line, copying.line, true, 0)
+  distance.skip_adds_at_most_one(copying.line, copying.line, true, skipped, 0, 0)
+}
+
+// Whatever else went wrong, and whether or not the line is finished, leaving out one more letter
+// costs at most one more mistake.
+pub proof fn a_skip_never_spreads(whole: Copying, shorter: Copying, skipped: Size) {
+  require shorter.line == whole.line and shorter.is_finished == whole.is_finished
+  require skipped < whole.typed.size and shorter.typed == whole.typed.without(skipped)
+  claim shorter.align().count(step => step.is_mistake())
+    <= whole.align().count(step => step.is_mistake()) + 1
+
+  distance.skip_adds_at_most_one(whole.line, whole.typed, whole.is_finished, skipped, 0, 0)
+}
+
+pub proof fn right_so_far_is_no_mistake(copying: Copying) {
+  require copying.typed.is_prefix_of(copying.line)
+  require not copying.is_finished or copying.typed.size == copying.line.size
+  claim copying.align().count(step => step.is_mistake()) == 0
+
+  distance.exact_copy_has_none(copying.line, copying.typed, copying.is_finished, 0)
 }

@@ -1,0 +1,92 @@
+// What "the fewest mistakes" means, and two facts about it. Nothing here is ever run. It's the
+// definition that alignment.stet is proved against.
+
+// The fewest mistakes that explain typed[j..] as a copy of line[i..].
+pub spec fn fewest_mistakes(line: [u8], typed: [u8], is_finished: Bool, i: Int, j: Int) -> Int {
+  claim result >= 0
+  decreases line.size - i + typed.size - j
+
+  if not (0 <= i <= line.size and 0 <= j <= typed.size) { return 0 }
+  if j == typed.size {
+    return if is_finished { line.size - i } else { 0 }
+  }
+
+  if i == line.size { return typed.size - j }
+
+  mismatch = if line[i] == typed[j] { 0 } else { 1 }
+  by_pairing = mismatch + fewest_mistakes(line, typed, is_finished, i + 1, j + 1)
+  by_skipping = 1 + fewest_mistakes(line, typed, is_finished, i + 1, j)
+  by_adding = 1 + fewest_mistakes(line, typed, is_finished, i, j + 1)
+  fewest = min(by_pairing, min(by_skipping, by_adding))
+
+  has_two = i + 1 < line.size and j + 1 < typed.size
+  if has_two and line[i] != typed[j] and line[i] == typed[j + 1] and line[i + 1] == typed[j] {
+    return min(fewest, 1 + fewest_mistakes(line, typed, is_finished, i + 2, j + 2))
+  }
+
+  fewest
+}
+
+pub proof fn exact_copy_has_none(line: [u8], typed: [u8], is_finished: Bool, at: Int) {
+  require typed.is_prefix_of(line) and (not is_finished or typed.size == line.size)
+  require 0 <= at <= typed.size
+  claim fewest_mistakes(line, typed, is_finished, at, at) == 0
+  decreases typed.size - at
+
+  if at < typed.size { exact_copy_has_none(line, typed, is_finished, at + 1) }
+}
+
+// Past the letter that was left out, the text is the same, one place to the left.
+proof fn shifting_is_free(
+  line: [u8],
+  typed: [u8],
+  is_finished: Bool,
+  skipped: Int,
+  i: Int,
+  j: Int,
+) {
+  require 0 <= skipped <= j < typed.size and 0 <= i <= line.size
+  claim fewest_mistakes(line, typed.without(skipped), is_finished, i, j)
+    == fewest_mistakes(line, typed, is_finished, i, j + 1)
+  decreases line.size - i + typed.size - j
+
+  if i == line.size or j + 1 == typed.size { return }
+  shifting_is_free(line, typed, is_finished, skipped, i + 1, j + 1)
+  shifting_is_free(line, typed, is_finished, skipped, i + 1, j)
+  shifting_is_free(line, typed, is_finished, skipped, i, j + 1)
+  if i + 2 <= line.size and j + 2 < typed.size {
+    shifting_is_free(line, typed, is_finished, skipped, i + 2, j + 2)
+  }
+}
+
+pub proof fn skip_adds_at_most_one(
+  line: [u8],
+  typed: [u8],
+  is_finished: Bool,
+  skipped: Int,
+  i: Int,
+  j: Int,
+) {
+  require 0 <= j <= skipped < typed.size and 0 <= i <= line.size
+  claim fewest_mistakes(line, typed.without(skipped), is_finished, i, j)
+    <= fewest_mistakes(line, typed, is_finished, i, j) + 1
+  decreases line.size - i + typed.size - j
+
+  if i == line.size { return }
+  skip_adds_at_most_one(line, typed, is_finished, skipped, i + 1, j)
+  if j < skipped {
+    skip_adds_at_most_one(line, typed, is_finished, skipped, i + 1, j + 1)
+    skip_adds_at_most_one(line, typed, is_finished, skipped, i, j + 1)
+  } else {
+    shifting_is_free(line, typed, is_finished, skipped, i + 1, j)
+    shifting_is_free(line, typed, is_finished, skipped, i, j)
+  }
+
+  // A swap here either comes before the letter that was left out, or includes it.
+  if i + 2 > line.size or j + 2 > typed.size { return }
+  if j + 2 <= skipped {
+    skip_adds_at_most_one(line, typed, is_finished, skipped, i + 2, j + 2)
+  } else {
+    shifting_is_free(line, typed, is_finished, skipped, i + 2, j + 1)
+  }
+}
