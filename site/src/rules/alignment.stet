@@ -19,6 +19,9 @@ pub data Step { kind: Kind, line_at: Size, typed_at: Size }
 
 pub fn Step.is_mistake(self) -> Bool { @kind != :correct }
 
+// How many of the line's letters these steps have covered.
+pub fn reach(steps: [Step]) -> Int { steps.sum(step => Int(step.kind.of_line)) }
+
 // Until a copy is finished, the rest of the line is still to come, and so hasn't been skipped.
 pub data Copying { line: [u8], typed: [u8], is_finished: Bool }
 

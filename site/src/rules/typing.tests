@@ -1,0 +1,23 @@
+import ./attempt { Attempt }
+
+// Types a key every 100 ms. In `keys`, < is Backspace, + waits 100 ms more, _ waits 5 seconds, and
+// ^ leaves the page for 300 ms.
+pub fn attempt_at(line: Str, keys: Str) -> Attempt {
+  var attempt = Attempt(line), now: Size = 0
+  for key in keys.bytes {
+    now += match key {
+      '_' => 5000
+      '^' => 300
+      else => 100
+    }
+
+    match key {
+      '+' | '_' => continue
+      '^' => attempt.interrupt()
+      '<' => attempt.erase_to(attempt.strokes.size - 1, now)
+      else => attempt.press(key, now)
+    }
+  }
+
+  attempt
+}
