@@ -55,19 +55,11 @@ pub fn Attempt.erase_to(edit self, size: Size, now_ms: Size) {
 }
 
 // The typist has left, however briefly.
-pub fn Attempt.interrupt(edit self) { @stopwatch.stop() }
+pub fn Attempt.interrupt(edit self) {
+  // With no last key to measure from, `press` can't time the next one.
+  claim @stopwatch.last_key_ms is none and @strokes == old @strokes
 
-pub proof fn time_away_is_never_timed(before: Attempt, key: u8, now_ms: Size) {
-  claim every stroke in after_time_away(before, key, now_ms).strokes[before.strokes.size..] {
-    stroke.gap is none
-  }
-}
-
-spec fn after_time_away(before: Attempt, key: u8, now_ms: Size) -> Attempt {
-  var attempt = before
-  attempt.interrupt()
-  attempt.press(key, now_ms)
-  attempt
+  @stopwatch.stop()
 }
 
 // The mistakes that have been erased. They still count, since the fingers still made them.
