@@ -1,4 +1,5 @@
 import ./attempt { Attempt }
+import ./pairs { Pair }
 
 // Types a key every 100 ms. In `keys`, < is Backspace, + waits 100 ms more, _ waits 5 seconds, and
 // ^ leaves the page for 300 ms.
@@ -21,3 +22,5 @@ pub fn attempt_at(line: Str, keys: Str) -> Attempt {
 
   attempt
 }
+
+pub fn pair(letters: Str) -> Pair { Pair { from: letters[0], to: letters[1] } }

@@ -1,0 +1,78 @@
+// What a finished line says about the typist.
+import ./alignment { Step }
+import ./attempt { Attempt, Stroke }
+import ./pairs { Pair }
+import ./stopwatch { Gap }
+
+// Below this, the hands were probably on the wrong keys, and the mistakes would mislead.
+const least_useful_accuracy = 60
+
+pub data Review {
+  line: Text,
+  strokes: List<Stroke>,
+  steps: List<Step>,
+  erased: List<Step>,
+  words_a_minute: Int?,
+}
+
+pub fn of(attempt: Attempt) -> Review {
+  Review {
+    line: attempt.line,
+    strokes: attempt.strokes,
+    steps: attempt.steps(is_finished: true),
+    erased: attempt.erased(),
+    words_a_minute: words_a_minute(attempt),
+  }
+}
+
+// A word is five keys. Corrections take time as they really did, and a pause takes an average gap.
+fn words_a_minute(attempt: Attempt) -> Int? {
+  gaps = attempt.presses.filter_map(gap => gap)
+  if gaps.is_empty() or attempt.strokes.is_empty() { return none }
+  average_gap = F64(gaps.sum(gap => Int(gap))) / F64(gaps.size)
+  minutes = average_gap * F64(attempt.presses.size - 1) / 60_000.0
+  (F64(attempt.strokes.size - 1) / 5.0 / minutes).round().to_int()
+}
+
+pub fn Review.mistakes(self) -> List<Step> { @steps.filter(step => step.is_mistake()) + @erased }
+
+// A percentage, rounded down so that only a clean line has 100.
+pub fn Review.accuracy(self) -> Int { max(@line.size - @mistakes().size, 0) * 100 / @line.size }
+
+pub fn Review.is_useful(self) -> Bool { @accuracy() >= least_useful_accuracy }
+
+pub data Timing { pair: Pair, gap: Gap }
+
+// The movement that ends at this step. It's only timed if both of its keys were right.
+pub fn Review.timing_at(self, index: Size) -> Timing? {
+  claim if result is some(timing) { @strokes[@steps[index].typed_at].gap == timing.gap }
+
+  step = @steps[index]
+  if index == 0 or step.is_mistake() or @steps[index - 1].is_mistake() { return none }
+  Timing { pair: try pairs.ending_at(@line, step.line_at), gap: try @strokes[step.typed_at].gap }
+}
+
+// One appearance of a pair in the line.
+pub data Try { pair: Pair, gap: Gap?, has_tripped: Bool }
+
+pub fn Review.tries(self) -> List<Try> {
+  tripped_at = @mistakes().map(blamed_position)
+  var tries = List<Try>()
+  for at in 1..@line.size {
+    pair = pairs.ending_at(@line, at) else continue
+    tries.push(Try { pair, gap: @gap_before(at), has_tripped: tripped_at.has(at) })
+  }
+
+  tries
+}
+
+fn Review.gap_before(self, at: Int) -> Gap? {
+  index = try @steps.find_where(step => step.line_at == at and not step.is_mistake())
+  @timing_at(index)?.gap
+}
+
+// A swap is blamed on the two letters that were swapped, and any other mistake on the movement
+// toward the letter that was due.
+fn blamed_position(mistake: Step) -> Int {
+  if mistake.kind == :swapped { mistake.line_at + 1 } else { mistake.line_at }
+}

@@ -1,0 +1,48 @@
+import ./typing { attempt_at }
+
+fn reviewed(keys: Str) -> Review { of(attempt_at("the field", keys)) }
+
+// Each pair with its time, and a ! if it tripped the typist.
+fn tries(keys: Str) -> Text {
+  reviewed(keys)
+    .tries()
+    .map(it => {
+      "{it.pair.letters()}{it.gap.map(gap => "{gap}") else ""}{if it.has_tripped { "!" } else { "" }}"
+    })
+    .join(" ")
+}
+
+test "each pair gets its own time" {
+  expect tries("th+e fie++ld") == "th100 he200 fi100 ie100 el300 ld100"
+}
+
+test "after a skip, the times still go to the right pairs" {
+  expect tries("te fie++ld") == "th! he fi100 ie100 el300 ld100"
+}
+
+test "a mistake is blamed on one pair, and the movements through it aren't timed" {
+  expect tries("the feild") == "th100 he100 fi ie! el ld100"
+  expect tries("the fiwld") == "th100 he100 fi100 ie! el ld100"
+  expect tries("the fiield") == "th100 he100 fi100 ie! el100 ld100"
+  expect tries("the fiw<eld") == "th100 he100 fi100 ie! el100 ld100"
+}
+
+test "a pause or time away leaves its pair untimed, and the speed as it was" {
+  keys = each("th_e field", "th^e field")
+  expect tries(keys) == "th100 he fi100 ie100 el100 ld100"
+  expect reviewed(keys).words_a_minute == 120
+}
+
+test "corrections cost speed and accuracy" {
+  review = reviewed("the fiw<eld")
+  expect review.words_a_minute == 96 and review.accuracy() == 88
+}
+
+test "a line that's all pauses has no speed" {
+  expect reviewed("t_h_e_ _f_i_e_l_d").words_a_minute is none
+}
+
+test "a line typed with the hands one key over teaches nothing" {
+  expect reviewed("teh fild").is_useful()
+  expect not reviewed("yjr gor;f").is_useful()
+}
