@@ -1,0 +1,118 @@
+// What's remembered about each pair, and when that makes it slow or error-prone.
+import json { Json }
+import ./pairs { Pair }
+import ./review { Try }
+import ./stopwatch { Gap }
+
+// Only recent tries are kept, so that practice soon shows.
+const gaps_kept = 9
+const tries_kept = 12
+
+pub const least_gaps = 3
+pub const slow_lag = 25
+const least_slips = 2
+
+pub data Record {
+  pair: Pair,
+  gaps: List<Gap> = [],
+  // For each recent try, whether it had a mistake.
+  tries: List<Bool> = [],
+  // The greatest lag that it has had while it was slow.
+  worst_lag: Int = 0,
+}
+
+pub Record is Json
+
+pub fn Record.add(edit self, latest: Try) {
+  claim if latest.gap is none { @gaps == old @gaps }
+  claim every gap in @gaps { (old @gaps).has(gap) or latest.gap == gap }
+
+  if latest.gap is some(gap) {
+    @gaps.push(gap)
+    if @gaps.size > gaps_kept { _ = @gaps.remove(0) }
+  }
+
+  @tries.push(latest.has_tripped)
+  if @tries.size > tries_kept { _ = @tries.remove(0) }
+}
+
+pub fn Record.slips(self) -> Int { @tries.count(has_tripped => has_tripped) }
+
+// Of two middle gaps this takes the shorter, which gives the typist the benefit of the doubt.
+pub fn median(gaps: [Gap]) -> Gap? {
+  claim (result is none) == gaps.is_empty()
+  claim if result is some(middle) { 2 * gaps.count(gap => gap >= middle) > gaps.size }
+
+  if gaps.is_empty() { return none }
+  sorted = gaps.sorted()
+  at = (sorted.size - 1) / 2
+  prove sorted[at..].count(gap => gap >= sorted[at]) == sorted.size - at
+  sorted[at]
+}
+
+// The typist's own pace, which every pair is measured against.
+pub fn usual_gap(records: [Record]) -> Gap? { median(records.flat_map(record => record.gaps)) }
+
+// How much longer than usual a gap is, as a percentage.
+pub fn lag(gap: Gap, usual: Gap) -> Int { Int(gap) * 100 / usual - 100 }
+
+// A pair is a suspect if it has been slow so far, but has been timed too seldom to be sure.
+pub type Pace = unknown | suspect | slow | steady
+
+pub data Standing {
+  pair: Pair,
+  gap: Gap?,
+  lag: Int = 0,
+  pace: Pace = :unknown,
+  slips: Int,
+  tries: Int,
+  worst_lag: Int,
+}
+
+pub fn Record.standing(self, usual_gap: Gap?) -> Standing {
+  // A hesitation that's too short to be a pause can't make a pair slow either. Most tries have to
+  // be.
+  claim if result.pace == :slow {
+    usual_gap is some(usual)
+      and @gaps.size >= 3
+      and 2 * @gaps.count(gap => 4 * gap >= 5 * usual) > @gaps.size
+  }
+
+  var standing = Standing {
+    pair: @pair,
+    gap: median(@gaps),
+    slips: @slips(),
+    tries: @tries.size,
+    worst_lag: @worst_lag,
+  }
+
+  if standing.gap is some(gap) and usual_gap is some(usual) {
+    standing.lag = lag(gap, usual)
+    standing.pace = pace(@gaps.size >= least_gaps, standing.lag >= slow_lag)
+  }
+
+  standing
+}
+
+table pace(is_timed_enough: Bool, is_lagging: Bool) -> Pace {
+  true  | true  => :slow
+  true  | false => :steady
+  false | true  => :suspect
+  false | false => :unknown
+}
+
+pub fn Standing.is_slow(self) -> Bool { @pace == :slow }
+pub fn Standing.is_error_prone(self) -> Bool { @slips >= least_slips }
+pub fn Standing.is_weak(self) -> Bool { @is_slow() or @is_error_prone() }
+pub fn Standing.has_caught_up(self) -> Bool { @worst_lag > 0 and not @is_weak() }
+
+// How much a pair needs practice. One slip weighs as much as a lag of 15%.
+pub fn Standing.weakness(self) -> Int {
+  (if @is_slow() { @lag } else { 0 }) + (if @is_error_prone() { 15 * @slips } else { 0 })
+}
+
+// Every pair's standing, with the weakest first.
+pub fn standings(records: [Record]) -> List<Standing> {
+  usual = usual_gap(records)
+  records.map(record => record.standing(usual)).sorted_by(it => (-it.weakness(), -it.lag))
+}
