@@ -1,4 +1,5 @@
 // Lines up what was typed with the original, and explains it by the fewest mistakes.
+import json { Json }
 import ./keyboard
 import ./distance { fewest_mistakes }
 
@@ -13,6 +14,8 @@ pub table Kind | of_line: Size | of_typed: Size | mistakes: Size {
   wrong        | 1             | 1              | 1
   extra        | 0             | 1              | 1
 }
+
+pub Kind is Json
 
 // The positions are where the step starts in each text.
 pub data Step { kind: Kind, line_at: Size, typed_at: Size }

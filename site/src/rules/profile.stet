@@ -1,0 +1,61 @@
+// All that the tutor knows about a typist. This is what the browser saves.
+import json { Json }
+import ./alignment { Kind }
+import ./lesson { Lesson }
+import ./records { Record, Standing }
+import ./review { Review, Try }
+
+pub const lines_to_advance = 3
+pub const accuracy_to_advance = 95
+pub const scores_kept = 60
+
+pub data Score { words_a_minute: Int?, accuracy: Int, mistakes: List<Kind> }
+pub Score is Json
+
+pub data Profile {
+  lesson: Lesson = :home,
+  // How many lines of this lesson were accurate enough to count toward the next.
+  accurate_lines: Int = 0,
+  lines_typed: Int = 0,
+  records: List<Record> = [],
+  scores: List<Score> = [],
+}
+
+pub Profile is Json
+
+pub fn Profile.learn(edit self, line: Review) {
+  if not line.is_useful() { return }
+  for latest in line.tries() { @add_try(latest) }
+  @note_worst_lags()
+  @add_score(line)
+  if line.accuracy() >= accuracy_to_advance { @accurate_lines += 1 }
+  if @accurate_lines >= lines_to_advance and @lesson.next() is some(next) { @begin(next) }
+}
+
+pub fn Profile.begin(edit self, chosen: Lesson) {
+  @lesson = chosen
+  @accurate_lines = 0
+}
+
+fn Profile.add_try(edit self, latest: Try) {
+  index = @records.find_where(record => record.pair == latest.pair) else @records.size
+  if index == @records.size { @records.push(Record { pair: latest.pair }) }
+  @records[index].add(latest)
+}
+
+fn Profile.note_worst_lags(edit self) {
+  usual = records.usual_gap(@records)
+  for edit record in @records {
+    standing = record.standing(usual)
+    if standing.is_slow() { record.worst_lag = max(record.worst_lag, standing.lag) }
+  }
+}
+
+fn Profile.add_score(edit self, line: Review) {
+  mistakes = line.mistakes().map(step => step.kind)
+  @scores.push(Score { words_a_minute: line.words_a_minute, accuracy: line.accuracy(), mistakes })
+  if @scores.size > scores_kept { _ = @scores.remove(0) }
+  @lines_typed += 1
+}
+
+pub fn Profile.standings(self) -> List<Standing> { records.standings(@records) }
