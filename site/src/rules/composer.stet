@@ -1,0 +1,95 @@
+// Writes a practice line around the pairs that need it.
+import random { Rng }
+import ./lesson { Lesson }
+import ./pairs { Pair }
+import ./records { Standing }
+
+// A line ends with the first word that takes it to this length.
+const least_size = 44
+const pairs_in_focus = 3
+
+// The focus is drawn from this many of the weakest pairs, so a stubborn one can't fill every line.
+const pairs_in_the_draw = 6
+
+pub type Line {
+  pub readonly text: Text,
+  pub readonly lesson: Lesson,
+  pub readonly focus: List<Pair>,
+}
+  claim every key in @text.bytes { @lesson.has(key) }
+
+pub fn compose(taught: Lesson, standings: [Standing], pinned: Pair?, seed: Int) -> Line {
+  claim result.lesson == taught
+
+  var rng = random.new(seed)
+  words = taught.words()
+  focus: List<Pair> = if pinned is some(pair) and can_practice(words, pair) {
+    [pair]
+  } else {
+    choose_focus(words, standings, edit rng)
+  }
+
+  var text = "", used = List<Int>()
+  while text.size < least_size {
+    invariant every key in text.bytes { taught.has(key) }
+
+    index = choose_word(words, used, aim_of_word(used.size, focus), taught, edit rng)
+    if not text.is_empty() { text.push(' ') }
+    text.add(words[index])
+    used.push(index)
+  }
+
+  Line { text, lesson: taught, focus }
+}
+
+pub fn can_practice(words: [Text], pair: Pair) -> Bool {
+  letters = pair.letters()
+  words.any(word => word.contains(letters))
+}
+
+// Weak pairs come first. Any room that's left goes to suspects, to confirm or clear them soon.
+fn choose_focus(words: [Text], standings: [Standing], edit rng: Rng) -> List<Pair> {
+  var weak = standings.filter(it => it.is_weak() and can_practice(words, it.pair))
+  weak.truncate(pairs_in_the_draw)
+
+  var focus = List<Pair>()
+  while rng.weighted(weak.map(it => F64(it.weakness()))) is some(index) {
+    focus.push(weak.remove(index).pair)
+  }
+
+  for standing in standings {
+    if standing.pace == :suspect and can_practice(words, standing.pair) {
+      focus.push(standing.pair)
+    }
+  }
+
+  focus.truncate(pairs_in_focus)
+  focus
+}
+
+// A word either drills one pair, with as much of the rest of the focus as it can, or explores.
+type Aim = drill(Pair, focus: List<Pair>) | explore
+
+// The pairs take turns, and every fourth word explores, since new weaknesses have to be found too.
+fn aim_of_word(position: Int, focus: [Pair]) -> Aim {
+  if focus.is_empty() or position % 4 == 3 { return :explore }
+  :drill(focus[(position - position / 4) % focus.size], focus)
+}
+
+fn choose_word(words: [Text], used: [Int], aim: Aim, taught: Lesson, edit rng: Rng) -> Int {
+  var weights = words.map(word => weight(word, aim, taught))
+
+  // A word is only likely to be repeated if its pair has no other.
+  for index in used { weights[index] /= 1_000_000.0 }
+  rng.weighted(weights) else panic("each pair in the focus has a word")
+}
+
+fn weight(word: Str, aim: Aim, taught: Lesson) -> F64 {
+  match aim {
+    :explore => if word.bytes.any(key => taught.new_keys.bytes.has(key)) { 4.0 } else { 1.0 }
+    :drill(pair, focus) => {
+      wanted = pairs.all_in(word).filter(it => focus.has(it))
+      if wanted.has(pair) { F64(wanted.size.pow(4)) } else { 0.0 }
+    }
+  }
+}

@@ -1,0 +1,62 @@
+import ./records { Pace }
+import ./typing
+
+fn standing(letters: Str, pace: Pace) -> Standing {
+  Standing {
+    pair: typing.pair(letters),
+    gap: 150,
+    lag: 50,
+    pace,
+    slips: 0,
+    tries: 5,
+    worst_lag: 50,
+  }
+}
+
+fn focus_of(line: Line) -> List<Text> { line.focus.map(it => it.letters()).sorted() }
+
+fn words_with(line: Line, letters: Str) -> Int {
+  line.text.words().list().count(word => word.contains(letters))
+}
+
+test "a line is different words from the lesson, and fits on the page" {
+  taught = Lesson.all[each(0..8)]
+  line = compose(taught, [], none, each(0..10))
+  words = line.text.split(' ').list()
+  expect 44 <= line.text.size <= 54
+  expect words.all(word => taught.words().has(word) and words.count(it => it == word) == 1)
+}
+
+test "each weak pair has a word, and most words have a weak pair" {
+  standings = [
+    standing("br", :slow), standing("ce", :slow), standing("um", :slow), standing("ly", :suspect),
+    standing("th", :steady),
+  ]
+  line = compose(lesson.last, standings, none, each(0..30))
+  expect focus_of(line) == ["br", "ce", "um"]
+  counts = ["br", "ce", "um"].map(letters => words_with(line, letters))
+  expect counts.all(count => count >= 1) and counts.sum() * 4 >= line.text.words().list().size * 3
+}
+
+test "words with two weak pairs are favored" {
+  // Only "brief" and a few others have both, among some sixty words that have one.
+  standings = [standing("br", :slow), standing("ri", :slow)]
+  lines = List.filled_by(30, seed => compose(lesson.last, standings, none, seed))
+  expect lines.sum(line => words_with(line, "bri")) >= 60
+}
+
+test "suspects fill the room that weak pairs leave" {
+  standings = [standing("ed", :slow), standing("sh", :suspect), standing("li", :steady)]
+  expect focus_of(compose(:home, standings, none, 1)) == ["ed", "sh"]
+}
+
+test "a weak or pinned pair is left out if its keys haven't been introduced" {
+  line = compose(:home, [standing("br", :slow), standing("ce", :suspect)], typing.pair("qu"), 1)
+  expect line.focus.is_empty()
+  expect line.text.bytes.all(key => "asdfghjklei ".bytes.has(key))
+}
+
+test "a pinned pair is the whole focus, even if only one word has it" {
+  line = compose(lesson.last, [standing("br", :slow)], typing.pair("gz"), 1)
+  expect focus_of(line) == ["gz"] and words_with(line, "zigzag") >= 5
+}
