@@ -18,6 +18,11 @@ pub type Line {
 }
   claim every key in @text.bytes { @lesson.has(key) }
 
+// Whether the letter at this position is half of a pair that the line works on.
+pub fn Line.is_in_focus(self, at: Int) -> Bool {
+  [at, at + 1].any(end => pairs.ending_at(@text, end) is some(pair) and @focus.has(pair))
+}
+
 pub fn compose(taught: Lesson, standings: [Standing], pinned: Pair?, seed: Int) -> Line {
   claim result.lesson == taught
 

@@ -16,6 +16,7 @@ pub const first = Lesson.home
 pub const last = Lesson.qxz
 
 pub fn Lesson.next(self) -> Lesson? { Lesson.all.get(Int(self) + 1) }
+pub fn Lesson.previous(self) -> Lesson? { Lesson.all.get(Int(self) - 1) }
 
 // Whether the key is introduced by this lesson or an earlier one. The space bar always is.
 pub fn Lesson.has(self, key: u8) -> Bool {

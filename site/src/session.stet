@@ -1,0 +1,86 @@
+// The page's state: the saved profile, and the line that's being typed.
+import storage
+import ./rules/attempt { Attempt }
+import ./rules/composer { Line }
+import ./rules/lesson { Lesson }
+import ./rules/pairs { Pair }
+import ./rules/profile { Profile }
+import ./rules/review { Review }
+
+live saved = storage.slot("profile", Profile {}, on.outside_change: follow_other_tab())
+pub live typist = @saved.value
+
+pub var pinned: Pair? = none
+pub var line = compose_line()
+pub var typing = Attempt(@line.text)
+pub var last_review: Review? = none
+
+pub type Notice = too_early | too_different | new_keys(Lesson)
+pub var notice: Notice? = none
+
+fn compose_line() -> Line {
+  composer.compose(@typist.lesson, @typist.standings(), @pinned, Random.below(1 << 30))
+}
+
+pub fn next_line() {
+  @line = compose_line()
+  if @pinned is some(pair) and not @line.focus.has(pair) { @pinned = none }
+  start_over()
+}
+
+pub fn start_over() {
+  @typing = Attempt(@line.text)
+  @notice = none
+}
+
+// Takes the field's new text. Only a key or an erasure at its end is typing, so any other change,
+// such as a paste, is turned down. Caps Lock is forgiven, since the fingers move in the same way.
+pub fn follow_field(text: Str) {
+  now_ms = Clock.monotonic_micros() / 1000
+  (typed, field) = (@typing.typed().utf8_lossy(), text.lower_ascii())
+  if typed.starts_with(field) {
+    @typing.erase_to(field.size, now_ms)
+  } else if field.strip_prefix(typed) is some(added) and added.char_count() == 1 {
+    press(if added.size == 1 { added[0] } else { '?' }, now_ms)
+  }
+}
+
+fn press(key: u8, now_ms: Size) {
+  if key == ' ' and @typing.is_at_end() { return finish() }
+  @typing.press(key, now_ms)
+  if @notice == Notice.too_early { @notice = none }
+}
+
+pub fn finish() {
+  if not @typing.is_at_end() {
+    if not @typing.strokes.is_empty() { @notice = :too_early }
+    return
+  }
+
+  finished = review.of(@typing)
+  lesson_before = @line.lesson
+  @saved.change(it => it.learn(finished))
+  next_line()
+  if not finished.is_useful() { @notice = :too_different }
+  if @line.lesson != lesson_before { @notice = :new_keys(@line.lesson) }
+  @last_review = finished
+}
+
+pub fn look_away() { @typing.interrupt() }
+
+task notice_leaving {
+  loop {
+    await Window.wait_for(["blur", "visibilitychange", "pagehide"])
+    look_away()
+  }
+}
+
+pub fn choose_lesson(chosen: Lesson) {
+  @saved.change(it => it.begin(chosen))
+  next_line()
+}
+
+// If another tab takes keys away, this one's line may have some of them.
+fn follow_other_tab() {
+  if Int(@typist.lesson) < Int(@line.lesson) { next_line() }
+}

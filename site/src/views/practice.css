@@ -1,0 +1,56 @@
+.practice {
+  container-type: inline-size;
+  padding: 1rem var(--inset);
+  background: var(--card);
+  border: 1px solid var(--border);
+  border-radius: 14px;
+  box-shadow: 0 12px 30px -22px rgb(60 30 10 / 0.5);
+}
+
+header, footer, .keys {
+  display: flex;
+  flex-wrap: wrap;
+  align-items: center;
+  gap: 0.5rem;
+  color: var(--muted-foreground);
+}
+
+header, footer { justify-content: space-between }
+footer { margin-top: 0.9rem; font-size: 0.85rem }
+.news { color: var(--primary-text); font-weight: 600 }
+
+/* The two lines share a font, so that each typed letter is under its original. */
+#original, #typing {
+  font: clamp(1.05rem, 2.95cqi, 2rem) / 1.6 var(--font-mono);
+  font-variant-ligatures: none;
+  letter-spacing: 0;
+}
+
+#original { margin-top: 0.7rem; white-space: pre-wrap; cursor: text }
+
+.in-focus {
+  text-decoration: underline 0.09em var(--slow);
+  text-underline-offset: 0.28em;
+  text-decoration-skip-ink: none;
+}
+
+.done { color: var(--input) }
+.missed { color: var(--destructive); background: var(--destructive-soft) }
+.practice:focus-within .caret { box-shadow: -2px 0 var(--slow); background: var(--selected) }
+.line-end::after { content: "\a0" }
+
+#typing {
+  width: 100%;
+  height: auto;
+  padding: 0;
+  color: var(--ink);
+  background: none;
+  border: 0;
+  border-bottom: 2px solid var(--border);
+  border-radius: 0;
+  outline: 0;
+  box-shadow: none;
+}
+
+#typing:focus { border-color: var(--ink) }
+#typing::placeholder { color: var(--input) }
