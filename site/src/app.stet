@@ -1,3 +1,7 @@
+import widgets/tooltips { Tooltips }
+import ./rules/records
+import ./session
+import ./views/last_line { LastLine }
 import ./views/practice { Practice }
 
 view Page() {
@@ -9,6 +13,10 @@ view Page() {
       </hgroup>
     </header>
     <Practice/>
+    if session.last_review is some(line) {
+      <LastLine line={line} usual={records.usual_gap(session.typist.records)}/>
+    }
+    <Tooltips/>
   </main>
 }
 

@@ -1,0 +1,66 @@
+// The line that was just finished, with the copy aligned under it and each movement's time above.
+import ../rules/alignment { Kind, Step }
+import ../rules/records
+import ../rules/review { Review }
+import ../rules/stopwatch { Gap }
+
+pub table mistake_name(kind: Kind) -> Str {
+  :correct  => "correct"
+  :swapped  => "swapped"
+  :doubled  => "doubled"
+  :neighbor => "neighboring key"
+  :skipped  => "skipped"
+  :wrong    => "wrong key"
+  :extra    => "extra key"
+}
+
+pub view LastLine(line: Review, usual: Gap?) {
+  <section aria-label="Your last line">
+    <header>
+      <h2>"Your last line"</h2>
+      <ul class="verdict">
+        if line.words_a_minute is some(speed) { <li class="badge">"{speed} wpm"</li> }
+        <li class="badge">"{line.accuracy()}% right"</li>
+        for kind in Kind.all {
+          count = line.mistakes().count(step => step.kind == kind)
+          if count > 0 {
+            <li class="badge danger">"{count} × {mistake_name(kind)}"</li>
+          }
+        }
+        if not line.erased.is_empty() {
+          <li class="muted">"You erased {line.erased.size} of these."</li>
+        }
+      </ul>
+    </header>
+    <div class="strip" aria-hidden="true">
+      for index, step in line.steps key index {
+        <div class="step" class.mistake={step.is_mistake()}>
+          <span class="time">
+            if line.timing_at(index) is some(timing) and usual is some(pace) {
+              lag = records.lag(timing.gap, pace)
+              <i
+                class.lagging={lag >= records.slow_lag}
+                style.height="{min((100 + lag) / 3, 100)}%"
+                data-tip="{timing.pair.letters()}: {timing.gap} ms"
+              ></i>
+            }
+          </span>
+          <span class="due">{due(line, step)}</span>
+          <span class="got">
+            if step.is_mistake() { {got(line, step)} }
+          </span>
+        </div>
+      }
+    </div>
+  </section>
+}
+
+fn due(line: Review, step: Step) -> Text {
+  line.line.bytes[step.line_at..step.line_at + step.kind.of_line].utf8_lossy()
+}
+
+fn got(line: Review, step: Step) -> Text {
+  if step.kind == :skipped { return "–" }
+  strokes = line.strokes[step.typed_at..step.typed_at + step.kind.of_typed]
+  strokes.map(stroke => stroke.key).utf8_lossy().replace(" ", "␣")
+}
