@@ -45,3 +45,10 @@ h2 { font-size: 1.3rem; font-weight: 600 }
   background: var(--selected);
   border-radius: 6px;
 }
+
+/* Each finger has one color, on the keyboard and in the drawing of the hands. */
+.left_little, .right_little { --finger: #9a7bc8 }
+.left_ring, .right_ring { --finger: #5b97d1 }
+.left_middle, .right_middle { --finger: #6aab6a }
+.left_index { --finger: #dcae3c }
+.right_index { --finger: #b08e72 }

@@ -3,6 +3,7 @@ import ./rules/records
 import ./session
 import ./views/last_line { LastLine }
 import ./views/practice { Practice }
+import ./views/weak_pairs { WeakPairs }
 
 view Page() {
   <main on.keydown={if is_stray_letter(event) { practice.focus_field() }}>
@@ -13,6 +14,7 @@ view Page() {
       </hgroup>
     </header>
     <Practice/>
+    <WeakPairs taught={session.typist.lesson} standings={session.typist.standings()}/>
     if session.last_review is some(line) {
       <LastLine line={line} usual={records.usual_gap(session.typist.records)}/>
     }

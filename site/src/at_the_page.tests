@@ -2,6 +2,27 @@
 import json
 import test_tabs { BrowserTab, css, open_blank_tab, wait }
 import ./rules/profile { Profile }
+import ./rules/records { Record }
+import ./rules/typing { pair }
+
+// His usual gap is 100 ms. He's slow at "ed" and "br", trips on "ie", and has mended "un".
+pub fn known_typist() -> Profile {
+  Profile {
+    lesson: :qxz,
+    lines_typed: 2,
+    records: [
+      Record { pair: pair("th"), gaps: [100; 9], tries: [false; 12] },
+      Record { pair: pair("un"), gaps: [100; 9], tries: [false; 12], worst_lag: 50 },
+      Record { pair: pair("br"), gaps: [140, 150, 900], tries: [false; 3], worst_lag: 150 },
+      Record { pair: pair("ed"), gaps: [200, 160, 210], tries: [false; 3], worst_lag: 100 },
+      Record { pair: pair("ie"), gaps: [90], tries: [true, true, false] },
+    ],
+    scores: [
+      profile.Score { words_a_minute: 50, accuracy: 90, mistakes: [:swapped, :skipped, :swapped] },
+      profile.Score { words_a_minute: 70, accuracy: 98, mistakes: [:neighbor] },
+    ],
+  }
+}
 
 pub fn open_with(typist: Profile) -> BrowserTab {
   tab = open_blank_tab()

@@ -9,6 +9,7 @@ import ./rules/review { Review }
 
 live saved = storage.slot("profile", Profile {}, on.outside_change: follow_other_tab())
 pub live typist = @saved.value
+pub live words = @typist.lesson.words()
 
 pub var pinned: Pair? = none
 pub var line = compose_line()
@@ -77,6 +78,12 @@ task notice_leaving {
 
 pub fn choose_lesson(chosen: Lesson) {
   @saved.change(it => it.begin(chosen))
+  next_line()
+}
+
+// While a pair is pinned, every line works on it alone.
+pub fn toggle_pin(pair: Pair) {
+  @pinned = if @pinned == pair { none } else { pair }
   next_line()
 }
 

@@ -14,6 +14,8 @@ pub table Finger | hand: Hand | digit: Str {
   right_little   | :right     | "little"
 }
 
+pub fn Finger.label(self) -> Text { "{@hand.name} {@digit}" }
+
 // A row's stagger is how far it starts to the right of the top row, in quarters of a key.
 pub table Row | keys: Str     | stagger: Int {
   top         | "qwertyuiop[" | 0

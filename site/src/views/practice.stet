@@ -47,7 +47,18 @@ pub view Practice() {
 
 view Focus() {
   <p class="focus">
-    if session.line.focus.is_empty() {
+    if session.pinned is some(pair) {
+      "Drilling " <b class="pair">{pair.letters()}</b> " "
+      <button
+        class="small"
+        on.click={
+          session.toggle_pin(pair)
+          focus_field()
+        }
+      >
+        "Stop drilling"
+      </button>
+    } else if session.line.focus.is_empty() {
       "Looking for your slow pairs"
     } else {
       "This line works on "

@@ -1,0 +1,79 @@
+// The diagram, beside a list of the pairs that most need practice.
+import ../rules/composer
+import ../rules/lesson { Lesson }
+import ../rules/pairs { Pair }
+import ../rules/records { Standing }
+import ../session
+import ./diagram { Diagram }
+import ./practice
+
+const pairs_listed = 5
+
+pub view WeakPairs(taught: Lesson, standings: [Standing]) {
+  var pointed_at: Pair? = none
+  live weak = standings.filter(it => it.is_weak())
+  live listed: List<Standing> = @weak[..min(@weak.size, pairs_listed)]
+
+  // A row that leaves the list while it's under the pointer never hears the pointer go.
+  live highlighted = @listed.first_where(it => it.pair == @pointed_at)?.pair
+
+  <section class="weak-pairs" aria-label="Weakest pairs">
+    <Diagram taught={taught} standings={standings} highlighted={@highlighted}/>
+    <div>
+      <h2>"Weakest pairs"</h2>
+      if @weak.is_empty() {
+        <p class="muted">
+          "None stands out yet. A pair gets an arrow once it has been timed {records.least_gaps} times, "
+          "and mostly takes {records.slow_lag}% longer than your usual move. Pauses never count."
+        </p>
+      }
+      <ol>
+        for standing in @listed key standing.pair {
+          <li on.pointerenter={@pointed_at = standing.pair} on.pointerleave={@pointed_at = none}>
+            <b class="pair">{standing.pair.letters()}</b>
+            <div>
+              <p class="trouble">{trouble(standing)}</p><small>{fingering(standing.pair)}</small>
+            </div>
+            <DrillButton pair={standing.pair}/>
+          </li>
+        }
+      </ol>
+    </div>
+  </section>
+}
+
+pub view DrillButton(pair: Pair) {
+  if composer.can_practice(session.words, pair) {
+    <button
+      class="small"
+      aria-label="Drill {pair.letters()}"
+      aria-pressed={session.pinned == pair}
+      on.click={
+        session.toggle_pin(pair)
+        practice.focus_field()
+      }
+    >
+      "Drill"
+    </button>
+  }
+}
+
+fn trouble(standing: Standing) -> Text {
+  var parts = List<Text>()
+  if standing.is_slow() { parts.push("{standing.lag}% slower") }
+  if standing.is_error_prone() {
+    parts.push("{standing.slips} slips in {standing.tries} tries")
+  }
+
+  parts.join(", ")
+}
+
+fn fingering(pair: Pair) -> Text {
+  (from, to) = (pair.start().finger(), pair.end().finger())
+  match pair.movement() {
+    :same_key | :same_finger => "{from.label()}, twice running"
+    :row_jump => "{from.label()} to {to.digit}, over a row"
+    :same_hand => "{from.label()} to {to.digit}"
+    :other_hand => "{from.label()} to {to.label()}"
+  }
+}
