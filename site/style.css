@@ -52,3 +52,18 @@ h2 { font-size: 1.3rem; font-weight: 600 }
 .left_middle, .right_middle { --finger: #6aab6a }
 .left_index { --finger: #dcae3c }
 .right_index { --finger: #b08e72 }
+
+h3 { margin-bottom: 0.7rem; font-size: 1.05rem }
+.caption { margin-top: 0.8rem; font-size: 0.85rem; color: var(--muted-foreground) }
+
+.bar {
+  display: grid;
+  grid-template-columns: 7.2rem 1fr 3rem;
+  align-items: center;
+  gap: 0.5rem;
+  padding-block: 0.25rem;
+}
+
+.bar b { text-align: end; font-variant-numeric: tabular-nums }
+.track { position: relative; height: 1.3rem }
+.track i { position: absolute; inset-block: 0.25rem; background: var(--plain); border-radius: 2px }
