@@ -1,9 +1,9 @@
 import widgets/tooltips { Tooltips }
 import ./rules/records
 import ./session
-import ./views/habits { Habits }
 import ./views/last_line { LastLine }
 import ./views/practice { Practice }
+import ./views/reports { Reports }
 import ./views/weak_pairs { WeakPairs }
 
 view Page() {
@@ -19,7 +19,7 @@ view Page() {
     if session.last_review is some(line) {
       <LastLine line={line} usual={records.usual_gap(session.typist.records)}/>
     }
-    <Habits all={session.typist.records}/>
+    <Reports typist={session.typist}/>
     <Tooltips/>
   </main>
 }

@@ -1,0 +1,32 @@
+// The longer reports, a tab for each.
+import widgets/tabs
+import ../rules/profile { Profile }
+import ./habits { Habits }
+import ./pair_table { PairTable }
+
+table Report | title: Str {
+  habits     | "Patterns"
+  pairs      | "Every pair"
+}
+
+pub view Reports(typist: Profile) {
+  var shown = Report.habits
+
+  <section aria-label="Reports">
+    <tabs.Tabs
+      id="reports"
+      aria-label="Reports"
+      items={Report.all}
+      selected={@shown}
+      on.select={@shown = value}
+    >
+      view label(report) { {report.title} }
+    </tabs.Tabs>
+    <tabs.Panel id="reports">
+      match @shown {
+        :habits => <Habits all={typist.records}/>
+        :pairs => <PairTable standings={typist.standings()}/>
+      }
+    </tabs.Panel>
+  </section>
+}
