@@ -3,6 +3,7 @@ import ./rules/records
 import ./session
 import ./views/last_line { LastLine }
 import ./views/practice { Practice }
+import ./views/progress { Totals }
 import ./views/reports { Reports }
 import ./views/weak_pairs { WeakPairs }
 
@@ -13,6 +14,7 @@ view Page() {
         <h1>"Typing the " <em>"Slow Pairs"</em></h1>
         <p>"You know where the keys are. It's the moves between them that hold you back."</p>
       </hgroup>
+      <Totals typist={session.typist}/>
     </header>
     <Practice/>
     <WeakPairs taught={session.typist.lesson} standings={session.typist.standings()}/>

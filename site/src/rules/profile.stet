@@ -59,3 +59,17 @@ fn Profile.add_score(edit self, line: Review) {
 }
 
 pub fn Profile.standings(self) -> List<Standing> { records.standings(@records) }
+
+fn Profile.recent_scores(self) -> [Score] { @scores[max(@scores.size - 10, 0)..] }
+
+pub fn Profile.recent_speed(self) -> Int? {
+  average(@recent_scores().filter_map(score => score.words_a_minute))
+}
+
+pub fn Profile.recent_accuracy(self) -> Int? {
+  average(@recent_scores().map(score => score.accuracy))
+}
+
+fn average(numbers: [Int]) -> Int? {
+  if numbers.is_empty() { none } else { numbers.sum() / numbers.size }
+}

@@ -3,10 +3,12 @@ import widgets/tabs
 import ../rules/profile { Profile }
 import ./habits { Habits }
 import ./pair_table { PairTable }
+import ./progress { Progress }
 
 table Report | title: Str {
   habits     | "Patterns"
   pairs      | "Every pair"
+  progress   | "Progress"
 }
 
 pub view Reports(typist: Profile) {
@@ -26,6 +28,7 @@ pub view Reports(typist: Profile) {
       match @shown {
         :habits => <Habits all={typist.records}/>
         :pairs => <PairTable standings={typist.standings()}/>
+        :progress => <Progress scores={typist.scores}/>
       }
     </tabs.Panel>
   </section>

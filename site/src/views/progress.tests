@@ -1,0 +1,30 @@
+import test_tabs { css, open_tab }
+import ../at_the_page { copy_line, known_typist, open_with }
+
+with test_tabs
+
+test "the totals and the charts follow the scores" {
+  tab = open_with(known_typist())
+  expect tab.texts(css(".totals dd")) == ["60", "94%", "2"]
+  tab.click("Progress")
+  expect tab.texts(css(".progress text")) == ["50", "65", "80"]
+  expect tab.attribute(css(".progress polyline"), "points") == "0,160 600,53"
+  expect tab.texts(css(".progress .bar"))
+    == ["swapped 2", "doubled 0", "neighboring key 1", "skipped 1", "wrong key 0", "extra key 0"]
+}
+
+test "the totals cover the last ten lines, and pass over one that has no speed" {
+  var scores =
+    List.filled_by(11, at => Score { words_a_minute: 10 * at, accuracy: 100, mistakes: [] })
+  scores.push(Score { words_a_minute: none, accuracy: 80, mistakes: [] })
+  tab = open_with(Profile { scores, lines_typed: 99 })
+  expect tab.texts(css(".totals dd")) == ["60", "98%", "99"]
+}
+
+test "one line is too few to chart" {
+  tab = open_tab("/")
+  expect tab.texts(css(".totals dd")) == ["–", "–", "0"]
+  tab.click("Progress")
+  copy_line(tab)
+  expect tab.has_text(css("[role=tabpanel]"), "Type two lines")
+}
