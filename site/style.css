@@ -67,3 +67,16 @@ h3 { margin-bottom: 0.7rem; font-size: 1.05rem }
 .bar b { text-align: end; font-variant-numeric: tabular-nums }
 .track { position: relative; height: 1.3rem }
 .track i { position: absolute; inset-block: 0.25rem; background: var(--plain); border-radius: 2px }
+
+.example { margin-bottom: 1rem }
+
+.page-end {
+  display: flex;
+  flex-wrap: wrap;
+  justify-content: space-between;
+  align-items: center;
+  padding-top: 0.8rem;
+  font-size: 0.85rem;
+  color: var(--muted-foreground);
+  border-top: 1px solid var(--border);
+}

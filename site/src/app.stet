@@ -1,4 +1,6 @@
+import widgets/dialog { ConfirmDialog }
 import widgets/tooltips { Tooltips }
+import ./rules/example
 import ./rules/records
 import ./session
 import ./views/last_line { LastLine }
@@ -8,6 +10,8 @@ import ./views/reports { Reports }
 import ./views/weak_pairs { WeakPairs }
 
 view Page() {
+  live shown = if session.is_newcomer { example.typist } else { session.typist }
+
   <main on.keydown={if is_stray_letter(event) { practice.focus_field() }}>
     <header class="masthead">
       <hgroup>
@@ -17,13 +21,38 @@ view Page() {
       <Totals typist={session.typist}/>
     </header>
     <Practice/>
-    <WeakPairs taught={session.typist.lesson} standings={session.typist.standings()}/>
+    <WeakPairs taught={@shown.lesson} standings={@shown.standings()}/>
     if session.last_review is some(line) {
       <LastLine line={line} usual={records.usual_gap(session.typist.records)}/>
     }
-    <Reports typist={session.typist}/>
+    <Reports typist={@shown}/>
+    <Footer/>
+    <ConfirmDialog/>
     <Tooltips/>
   </main>
+}
+
+view Footer() {
+  <footer class="page-end">
+    <p>"Your times are kept in this browser, and go nowhere else."</p>
+    <button class="ghost small" disabled={session.typist.lines_typed == 0} on.click={forget()}>
+      "Forget my typing"
+    </button>
+  </footer>
+}
+
+action forget() {
+  skip if running
+
+  detail = "Your times, your mistakes and the keys that you've gained will all be erased."
+  if await dialog.confirm(
+    "Forget your typing?",
+    detail: detail,
+    accept: "Forget it",
+    is_destructive: true,
+  ) {
+    session.forget()
+  }
 }
 
 // A typist doesn't look to see where the focus is, so a letter from anywhere goes to the field.

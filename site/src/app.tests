@@ -1,5 +1,5 @@
 import test_tabs { css, open_blank_tab, open_tab, role, wait }
-import ./at_the_page { copy_line, open_with, saved_profile, shown_line, type_keys }
+import ./at_the_page { copy_line, known_typist, open_with, saved_profile, shown_line, type_keys }
 import ./rules/profile { Profile }
 
 with test_tabs
@@ -138,4 +138,26 @@ test "a damaged save starts afresh" {
   tab.visit("/")
   copy_line(tab)
   expect saved_profile(tab).lines_typed == 1
+}
+
+test "a newcomer sees an example, which is never mixed with his own results" {
+  tab = open_tab("/")
+  expect tab.is_visible("An example keyboard") and tab.count(css(".arrow")) >= 5
+  expect tab.is_visible("Looking for your slow pairs") and tab.count(css(".weak-pairs button")) == 0
+  tab.press("s")
+  tab.press("backspace")
+  expect tab.is_visible("Your keyboard") and tab.count(css(".arrow")) == 0
+  expect saved_profile(tab) == Profile {}
+}
+
+test "forgetting asks first, and then goes back to the first keys" {
+  tab = open_with(known_typist())
+  copy_line(tab)
+  tab.click("Forget my typing")
+  tab.click("Cancel")
+  expect saved_profile(tab).lines_typed == 3 and tab.is_visible(css(".strip"))
+  tab.click("Forget my typing")
+  tab.click("Forget it")
+  expect saved_profile(tab) == Profile {} and not tab.is_visible(css(".strip"))
+  expect uses_only(shown_line(tab), "asdfghjklei ")
 }

@@ -16,6 +16,10 @@ pub var line = compose_line()
 pub var typing = Attempt(@line.text)
 pub var last_review: Review? = none
 
+// The example goes at the first key, and doesn't come back if that's erased.
+var has_typed = false
+pub live is_newcomer = @typist.lines_typed == 0 and not @has_typed
+
 pub type Notice = too_early | too_different | new_keys(Lesson)
 pub var notice: Notice? = none
 
@@ -49,6 +53,7 @@ pub fn follow_field(text: Str) {
 fn press(key: u8, now_ms: Size) {
   if key == ' ' and @typing.is_at_end() { return finish() }
   @typing.press(key, now_ms)
+  @has_typed = true
   if @notice == Notice.too_early { @notice = none }
 }
 
@@ -84,6 +89,14 @@ pub fn choose_lesson(chosen: Lesson) {
 // While a pair is pinned, every line works on it alone.
 pub fn toggle_pin(pair: Pair) {
   @pinned = if @pinned == pair { none } else { pair }
+  next_line()
+}
+
+pub fn forget() {
+  @saved.set(Profile {})
+  @pinned = none
+  @last_review = none
+  @has_typed = false
   next_line()
 }
 

@@ -41,7 +41,7 @@ fn Hands.type_line(edit self, line: Str) -> Attempt {
 fn Hands.delay(edit self, pair: Pair) -> Int {
   edit times = @practice.get_or_insert(pair, 0)
   times += 1
-  if awkward_pairs.has(pair.letters()) { return max(200 - 9 * times, 0) }
+  if awkward_pairs.has(pair.letters()) { return max(260 - 7 * times, 0) }
   if pair.movement() is :same_finger | :row_jump { 25 } else { 0 }
 }
 

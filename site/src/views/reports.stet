@@ -1,6 +1,7 @@
 // The longer reports, a tab for each.
 import widgets/tabs
 import ../rules/profile { Profile }
+import ../session
 import ./habits { Habits }
 import ./pair_table { PairTable }
 import ./progress { Progress }
@@ -25,6 +26,9 @@ pub view Reports(typist: Profile) {
       view label(report) { {report.title} }
     </tabs.Tabs>
     <tabs.Panel id="reports">
+      if session.is_newcomer {
+        <p class="example badge warning">"These are an invented typist's results"</p>
+      }
       match @shown {
         :habits => <Habits all={typist.records}/>
         :pairs => <PairTable standings={typist.standings()}/>

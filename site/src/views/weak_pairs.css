@@ -4,6 +4,7 @@
   .weak-pairs { grid-template-columns: minmax(0, 1fr) }
 }
 
+header { display: flex; flex-wrap: wrap; align-items: baseline; gap: 0 0.8rem }
 h2 { margin-bottom: 0.3rem }
 ol { margin: 0; padding: 0 }
 

@@ -18,7 +18,17 @@ pub view WeakPairs(taught: Lesson, standings: [Standing]) {
   live highlighted = @listed.first_where(it => it.pair == @pointed_at)?.pair
 
   <section class="weak-pairs" aria-label="Weakest pairs">
-    <Diagram taught={taught} standings={standings} highlighted={@highlighted}/>
+    <div>
+      <header>
+        if session.is_newcomer {
+          <h2>"An example keyboard"</h2>
+          <p class="badge warning">"Type the line above, and yours takes its place"</p>
+        } else {
+          <h2>"Your keyboard"</h2>
+        }
+      </header>
+      <Diagram taught={taught} standings={standings} highlighted={@highlighted}/>
+    </div>
     <div>
       <h2>"Weakest pairs"</h2>
       if @weak.is_empty() {
@@ -43,7 +53,7 @@ pub view WeakPairs(taught: Lesson, standings: [Standing]) {
 }
 
 pub view DrillButton(pair: Pair) {
-  if composer.can_practice(session.words, pair) {
+  if not session.is_newcomer and composer.can_practice(session.words, pair) {
     <button
       class="small"
       aria-label="Drill {pair.letters()}"
