@@ -16,13 +16,30 @@ pub data Review {
 }
 
 pub fn of(attempt: Attempt) -> Review {
+  steps = attempt.steps(is_finished: true)
   Review {
     line: attempt.line,
     strokes: attempt.strokes,
-    steps: attempt.steps(is_finished: true),
-    erased: attempt.erased(),
+    erased: without_repeats(attempt.erased(), steps),
+    steps,
     words_a_minute: words_a_minute(attempt),
   }
+}
+
+// A mistake that's erased and then made again in the same place is still one mistake.
+fn without_repeats(erased: [Step], steps: [Step]) -> List<Step> {
+  var kept = List<Step>()
+  for mistake in erased {
+    if not is_among(mistake, steps) and not is_among(mistake, kept) { kept.push(mistake) }
+  }
+
+  kept
+}
+
+fn is_among(mistake: Step, steps: [Step]) -> Bool {
+  steps.any(
+    it => it.is_mistake() and it.line_at == mistake.line_at and it.typed_at == mistake.typed_at
+  )
 }
 
 // A word is five keys. Corrections take time as they really did, and a pause takes an average gap.

@@ -46,3 +46,16 @@ test "a line typed with the hands one key over teaches nothing" {
   expect reviewed("teh fild").is_useful()
   expect not reviewed("yjr gor;f").is_useful()
 }
+
+test "one skipped letter is one mistake, wherever the typist backs up to" {
+  line = "a hill is red"
+  skipped = each(2..12)
+  keys = line.bytes[..skipped].utf8_lossy() + line.bytes[skipped + 1..].utf8_lossy()
+  for noticed in skipped + 1..=keys.size {
+    for kept in 0..noticed {
+      first_go = keys.first_bytes(noticed) + "<".repeat(noticed - kept)
+      still_skipped = first_go + keys.bytes[kept..].utf8_lossy()
+      expect of(attempt_at(line, still_skipped)).mistakes().size == 1
+    }
+  }
+}
