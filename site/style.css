@@ -25,9 +25,12 @@ main {
   padding: 1.4rem var(--inset) 3rem;
 }
 
+p, h2 { margin: 0 }
 h1 { font-size: 2rem; font-weight: 600 }
 h1 em { color: var(--primary-text) }
-h2 { font-size: 1.3rem; font-weight: 600 }
+h2 { font: 600 1.4rem / 1.3 var(--font-heading) }
+h3 { margin-bottom: 0.7rem; font: 600 1.15rem var(--font-heading) }
+[role=tabpanel] { padding-top: 1.2rem }
 
 .masthead {
   display: flex;
@@ -53,7 +56,6 @@ h2 { font-size: 1.3rem; font-weight: 600 }
 .left_index { --finger: #dcae3c }
 .right_index { --finger: #b08e72 }
 
-h3 { margin-bottom: 0.7rem; font-size: 1.05rem }
 .caption { margin-top: 0.8rem; font-size: 0.85rem; color: var(--muted-foreground) }
 
 .bar {

@@ -97,7 +97,8 @@ test "typing goes to the field from elsewhere on the page" {
 test "lines keep to the first keys until three accurate ones bring more" {
   tab = open_tab("/")
   for left in ["3 more lines", "2 more lines", "1 more line"] {
-    expect tab.is_visible("R T after {left} at 95%") and uses_only(shown_line(tab), "asdfghjklei ")
+    expect tab.is_visible("Next keys: R T, after {left} at 95%")
+      and uses_only(shown_line(tab), "asdfghjklei ")
     copy_line(tab)
   }
 
@@ -109,11 +110,11 @@ test "lines keep to the first keys until three accurate ones bring more" {
 test "keys can be added and taken away by hand" {
   tab = open_tab("/")
   tab.click("Add them now")
-  expect tab.is_visible("N O after 3 more lines at 95%")
+  expect tab.is_visible("Next keys: N O, after 3 more lines at 95%")
   tab.click("All keys")
   expect tab.is_visible("All 26 letters are in use") and tab.is_focused("Your copy")
   tab.click("Fewer keys")
-  expect tab.is_visible("Q X Z after 3 more lines at 95%")
+  expect tab.is_visible("Next keys: Q X Z, after 3 more lines at 95%")
 }
 
 test "keys that another tab takes away leave this tab's line" {
@@ -160,4 +161,29 @@ test "forgetting asks first, and then goes back to the first keys" {
   tab.click("Forget it")
   expect saved_profile(tab) == Profile {} and not tab.is_visible(css(".strip"))
   expect uses_only(shown_line(tab), "asdfghjklei ")
+}
+
+test "each report fits a phone" {
+  set_time_limit(120s)
+  tab = open_tab("/")
+  tab.resize(360, 740)
+  for report in ["Patterns", "Every pair", "Progress"] {
+    tab.click(report)
+    expect not tab.overflows_horizontally(css("html"))
+  }
+}
+
+test "practice goes on when nothing can be saved" {
+  tab = open_tab("/")
+  tab.set_storage_full(true)
+  line = shown_line(tab)
+  copy_line(tab)
+  expect shown_line(tab) != line and tab.is_visible("100% right")
+}
+
+test "random use breaks nothing" {
+  set_time_limit(120s)
+  tab = open_with(known_typist())
+  tab.run_random_steps(60)
+  expect shown_line(tab).bytes.all(key => saved_profile(tab).lesson.has(key))
 }

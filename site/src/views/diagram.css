@@ -10,7 +10,7 @@ text {
 }
 
 rect { fill: none; stroke: var(--plain); stroke-dasharray: 3 4 }
-.introduced text { fill: var(--foreground) }
+text.introduced { fill: var(--foreground) }
 
 .introduced rect {
   fill: color-mix(in oklab, var(--finger) 16%, var(--card));
@@ -20,7 +20,13 @@ rect { fill: none; stroke: var(--plain); stroke-dasharray: 3 4 }
 
 .bump { stroke: var(--input); stroke-width: 2; stroke-linecap: round }
 
-.arrow { color: var(--slow); transition: opacity 0.2s }
+/* The pale edge keeps arrows apart where they cross. */
+.arrow {
+  color: var(--slow);
+  filter: drop-shadow(0 0 1px var(--card)) drop-shadow(0 0 0.5px var(--card));
+  transition: opacity 0.2s;
+}
+
 .caught-up { color: var(--quick) }
 .faded { opacity: 0.12 }
 .widest, .shaft { fill: none; stroke: currentColor; transition: stroke-width 0.8s }
@@ -32,7 +38,7 @@ figcaption {
   flex-wrap: wrap;
   justify-content: center;
   gap: 0.2rem 1.5rem;
-  margin-top: 0.8rem;
+  margin-top: 0.4rem;
   font-size: 0.85rem;
   color: var(--muted-foreground);
 }

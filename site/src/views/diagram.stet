@@ -5,6 +5,7 @@ import ../rules/lesson { Lesson }
 import ../rules/pairs { Pair }
 import ../rules/records { Standing }
 
+const keys_in_a_row = 10
 const key_size = key_pitch - 6.0
 
 pub view Diagram(taught: Lesson, standings: [Standing], highlighted: Pair?) {
@@ -14,7 +15,7 @@ pub view Diagram(taught: Lesson, standings: [Standing], highlighted: Pair?) {
   <figure>
     <svg viewBox="-32 -50 690 216" role="img" aria-label={description(@drawn)}>
       for row in Row.all {
-        for column in 0..10 {
+        for column in 0..keys_in_a_row {
           <Key place={Place { row, column }} is_introduced={taught.has(row.keys[column])}/>
         }
       }
@@ -30,6 +31,7 @@ pub view Diagram(taught: Lesson, standings: [Standing], highlighted: Pair?) {
           <path class="head" d={arrow.head}/>
         </g>
       }
+      <Letters taught={taught}/>
     </svg>
     <figcaption>
       <span><i class="now"></i>"slow, and thicker if slower"</span>
@@ -49,9 +51,18 @@ view Key(place: Place, is_introduced: Bool) {
     transform="translate({@middle.x} {@middle.y})"
   >
     <rect x={-key_size / 2.0} y={-key_size / 2.0} width={key_size} height={key_size} rx="9"/>
-    <text>"{Char(@key)}"</text>
     if @key is 'f' | 'j' { <path class="bump" d="M-6,19 h12"/> }
   </g>
+}
+
+// These are drawn last, so that an arrow doesn't hide the letters that it crosses.
+view Letters(taught: Lesson) {
+  for row in Row.all {
+    for column in 0..keys_in_a_row {
+      (key, middle) = (row.keys[column], arrows.center(Place { row, column }))
+      <text x={middle.x} y={middle.y} class.introduced={taught.has(key)}>"{Char(key)}"</text>
+    }
+  }
 }
 
 fn description(drawn: [Arrow]) -> Text {

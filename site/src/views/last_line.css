@@ -1,5 +1,6 @@
 header, .verdict { display: flex; flex-wrap: wrap; align-items: center; gap: 0.4rem }
 h2 { margin-right: 0.6rem }
+small { margin-left: 0.6rem }
 .verdict { margin: 0; padding: 0; list-style: none }
 .verdict li { margin: 0 }
 
@@ -11,7 +12,7 @@ h2 { margin-right: 0.6rem }
   white-space: pre;
 }
 
-.step { display: grid; grid-template-rows: 3rem 1.3em 1.3em; min-width: 1ch }
+.step { display: grid; grid-template-rows: 2.5rem 1.3em 1.3em; min-width: 1ch }
 .mistake .due { background: var(--destructive-soft) }
 .mistake .got { color: var(--destructive); background: var(--destructive-soft) }
 

@@ -31,6 +31,7 @@ pub view LastLine(line: Review, usual: Gap?) {
           <li class="muted">"You erased {line.erased.size} of these."</li>
         }
       </ul>
+      <small class="muted">"Each bar is the time from one letter to the next."</small>
     </header>
     <div class="strip" aria-hidden="true">
       for index, step in line.steps key index {

@@ -36,7 +36,12 @@ footer { margin-top: 0.9rem; font-size: 0.85rem }
 
 .done { color: var(--input) }
 .missed { color: var(--destructive); background: var(--destructive-soft) }
-.practice:focus-within .caret { box-shadow: -2px 0 var(--slow); background: var(--selected) }
+
+.practice:focus-within .caret {
+  background: color-mix(in oklab, var(--ink) 14%, transparent);
+  box-shadow: -2px 0 var(--ink);
+}
+
 .line-end::after { content: "\a0" }
 
 #typing {
@@ -44,6 +49,7 @@ footer { margin-top: 0.9rem; font-size: 0.85rem }
   height: auto;
   padding: 0;
   color: var(--ink);
+  caret-color: var(--ink);
   background: none;
   border: 0;
   border-bottom: 2px solid var(--border);

@@ -100,9 +100,9 @@ view Hint() {
     match session.notice {
       none => {
         <kbd>"Space"</kbd>
-        " after the last word goes on. "
+        " after the last word brings the next line. "
         <kbd>"Esc"</kbd>
-        " starts the line over."
+        " starts this one over."
       }
       some(:too_early) => "There's more of the line to type. Esc starts it over."
       some(:too_different) => "That was too far from the line to count. Are your hands on F and J?"
@@ -124,7 +124,7 @@ view Keys() {
   <div class="keys">
     if session.typist.lesson.next() is some(next) {
       <span>
-        "{spelled_out(next.new_keys)} after {@lines_left.with_noun("more line", "more lines")} at {profile.accuracy_to_advance}%"
+        "Next keys: {spelled_out(next.new_keys)}, after {@lines_left.with_noun("more line", "more lines")} at {profile.accuracy_to_advance}%"
       </span>
       <button class="small" on.click={choose(next)}>"Add them now"</button>
       <button class="small" on.click={choose(lesson.last)}>"All keys"</button>

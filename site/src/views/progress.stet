@@ -20,7 +20,7 @@ pub view Totals(typist: Profile) {
         if typist.recent_accuracy() is some(percent) { "{percent}%" } else { "–" }
       </dd>
     </div>
-    <div><dt>"lines"</dt><dd>"{typist.lines_typed}"</dd></div>
+    <div><dt>"lines typed"</dt><dd>"{typist.lines_typed}"</dd></div>
   </dl>
 }
 
