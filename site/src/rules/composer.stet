@@ -34,11 +34,12 @@ pub fn compose(taught: Lesson, standings: [Standing], pinned: Pair?, seed: Int) 
     choose_focus(words, standings, edit rng)
   }
 
+  tried = Set.of(standings.map(it => it.pair))
   var text = "", used = List<Int>()
   while text.size < least_size {
     invariant every key in text.bytes { taught.has(key) }
 
-    index = choose_word(words, used, aim_of_word(used.size, focus), taught, edit rng)
+    index = choose_word(words, used, aim_of_word(used.size, focus, tried), edit rng)
     if not text.is_empty() { text.push(' ') }
     text.add(words[index])
     used.push(index)
@@ -52,7 +53,8 @@ pub fn can_practice(words: [Text], pair: Pair) -> Bool {
   words.any(word => word.contains(letters))
 }
 
-// Weak pairs come first. Any room that's left goes to suspects, to confirm or clear them soon.
+// Weak pairs come first, but the last place goes to the likeliest suspect. Otherwise a few known
+// weaknesses would keep a worse one from ever being confirmed.
 fn choose_focus(words: [Text], standings: [Standing], edit rng: Rng) -> List<Pair> {
   var weak = standings.filter(it => it.is_weak() and can_practice(words, it.pair))
   weak.truncate(pairs_in_the_draw)
@@ -62,39 +64,35 @@ fn choose_focus(words: [Text], standings: [Standing], edit rng: Rng) -> List<Pai
     focus.push(weak.remove(index).pair)
   }
 
-  for standing in standings {
-    if standing.pace == :suspect and can_practice(words, standing.pair) {
-      focus.push(standing.pair)
-    }
-  }
-
+  suspects = standings.filter(it => it.pace == :suspect and can_practice(words, it.pair))
+  if not suspects.is_empty() { focus.truncate(pairs_in_focus - 1) }
+  focus.extend(suspects.map(it => it.pair))
   focus.truncate(pairs_in_focus)
   focus
 }
 
-// A word either drills one pair, with as much of the rest of the focus as it can, or explores.
-type Aim = drill(Pair, focus: List<Pair>) | explore
+// A word either drills one pair, with as much of the rest of the focus as it can, or explores
+// pairs that haven't been tried. Those include all the pairs of a key that's new.
+type Aim = drill(Pair, focus: List<Pair>) | explore(tried: Set<Pair>)
 
 // The pairs take turns, and every fourth word explores, since new weaknesses have to be found too.
-fn aim_of_word(position: Int, focus: [Pair]) -> Aim {
-  if focus.is_empty() or position % 4 == 3 { return :explore }
+fn aim_of_word(position: Int, focus: [Pair], tried: Set<Pair>) -> Aim {
+  if focus.is_empty() or position % 4 == 3 { return :explore(tried) }
   :drill(focus[(position - position / 4) % focus.size], focus)
 }
 
-fn choose_word(words: [Text], used: [Int], aim: Aim, taught: Lesson, edit rng: Rng) -> Int {
-  var weights = words.map(word => weight(word, aim, taught))
+fn choose_word(words: [Text], used: [Int], aim: Aim, edit rng: Rng) -> Int {
+  var weights = words.map(word => weight(word, aim))
 
   // A word is only likely to be repeated if its pair has no other.
   for index in used { weights[index] /= 1_000_000.0 }
   rng.weighted(weights) else panic("each pair in the focus has a word")
 }
 
-fn weight(word: Str, aim: Aim, taught: Lesson) -> F64 {
+fn weight(word: Str, aim: Aim) -> F64 {
   match aim {
-    :explore => if word.bytes.any(key => taught.new_keys.bytes.has(key)) { 4.0 } else { 1.0 }
-    :drill(pair, focus) => {
-      wanted = pairs.all_in(word).filter(it => focus.has(it))
-      if wanted.has(pair) { F64(wanted.size.pow(4)) } else { 0.0 }
-    }
+    :explore(tried) => F64(1 + 20 * pairs.all_in(word).count(it => not tried.has(it)).pow(2))
+    :drill(pair, _) if not word.bytes.contains([pair.from, pair.to]) => 0.0
+    :drill(_, focus) => F64(pairs.all_in(word).count(it => focus.has(it)).pow(4))
   }
 }

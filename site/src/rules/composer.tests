@@ -29,7 +29,7 @@ test "a line is different words from the lesson, and fits on the page" {
 
 test "each weak pair has a word, and most words have a weak pair" {
   standings = [
-    standing("br", :slow), standing("ce", :slow), standing("um", :slow), standing("ly", :suspect),
+    standing("br", :slow), standing("ce", :slow), standing("um", :slow),
     standing("th", :steady),
   ]
   line = compose(lesson.last, standings, none, each(0..30))
@@ -59,4 +59,18 @@ test "a weak or pinned pair is left out if its keys haven't been introduced" {
 test "a pinned pair is the whole focus, even if only one word has it" {
   line = compose(lesson.last, [standing("br", :slow)], typing.pair("gz"), 1)
   expect focus_of(line) == ["gz"] and words_with(line, "zigzag") >= 5
+}
+
+test "a suspect is checked even when there are weak pairs to spare" {
+  weak = ["br", "ce", "um", "ol"].map(letters => standing(letters, :slow))
+  line = compose(lesson.last, weak + [standing("ly", :suspect)], none, each(0..10))
+  expect line.focus.size == 3 and words_with(line, "ly") >= 1
+}
+
+test "a new key is explored, even while old pairs are being drilled" {
+  old_pairs = Set.of(Lesson.home.words().flat_map(word => pairs.all_in(word)))
+  var standings: List<Standing> = [standing("ed", :slow)]
+  for pair in old_pairs { standings.push(standing(pair.letters(), :steady)) }
+  line = compose(:rt, standings, none, each(0..10))
+  expect words_with(line, "r") + words_with(line, "t") >= 1
 }

@@ -8,11 +8,12 @@ import ./pairs { Pair }
 import ./profile { Profile }
 import ./review
 
-pub const awkward_pairs: List<Text> = ["br", "ce", "ed", "lo", "un", "mi", "wa", "ss"]
+const awkward_pairs: List<Text> = ["br", "ce", "ed", "lo", "un", "mi", "wa", "ss", "ly", "op"]
 
+// This takes the build a few seconds, which spares each visitor the wait.
 pub const typist = after_lines(30)
 
-pub fn after_lines(count: Int) -> Profile {
+fn after_lines(count: Int) -> Profile {
   var learner = Profile { lesson: lesson.last }, hands = Hands { rng: random.new(7) }
   for seed in 0..count {
     line = composer.compose(learner.lesson, learner.standings(), none, seed)
@@ -41,17 +42,17 @@ fn Hands.type_line(edit self, line: Str) -> Attempt {
 fn Hands.delay(edit self, pair: Pair) -> Int {
   edit times = @practice.get_or_insert(pair, 0)
   times += 1
-  if awkward_pairs.has(pair.letters()) { return max(260 - 7 * times, 0) }
+  if awkward_pairs.has(pair.letters()) { return max(220 - 5 * times, 0) }
   if pair.movement() is :same_finger | :row_jump { 25 } else { 0 }
 }
 
-// He often swaps "ie", and now and then slips in other ways.
+// He often swaps "er", and now and then slips in other ways.
 fn Hands.fumble(edit self, line: Str) -> List<u8> {
   var keys = List<u8>()
   for key in line.bytes {
     roll = @rng.below(200)
     match key {
-      'e' if keys.last() == 'i' and roll < 70 => keys.insert(keys.size - 1, key)
+      'r' if keys.last() == 'e' and roll < 50 => keys.insert(keys.size - 1, key)
       'o' if roll < 16 => keys.push('p')
       _ if roll == 198 => keys.extend([key, key])
       _ if roll == 199 => continue
