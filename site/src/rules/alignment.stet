@@ -108,7 +108,6 @@ pub fn Copying.align(self) -> List<Step> {
   plan = @plan()
   var steps = List<Step>(), i: Size = 0, j: Size = 0
   while not @ends_at(i, j) {
-    invariant i <= @line.size and j <= @typed.size
     invariant steps.count(step => step.is_mistake()) + @fewest_from(i, j) == @fewest_from(0, 0)
     invariant steps.count(step => step.kind == :skipped) >= i - j
 

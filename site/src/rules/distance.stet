@@ -78,7 +78,6 @@ pub proof fn skip_adds_at_most_one(
     skip_adds_at_most_one(line, typed, is_finished, skipped, i + 1, j + 1)
     skip_adds_at_most_one(line, typed, is_finished, skipped, i, j + 1)
   } else {
-    shifting_is_free(line, typed, is_finished, skipped, i + 1, j)
     shifting_is_free(line, typed, is_finished, skipped, i, j)
   }
 

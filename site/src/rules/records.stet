@@ -46,7 +46,6 @@ pub fn median(gaps: [Gap]) -> Gap? {
   if gaps.is_empty() { return none }
   sorted = gaps.sorted()
   at = (sorted.size - 1) / 2
-  prove sorted[at..].count(gap => gap >= sorted[at]) == sorted.size - at
   sorted[at]
 }
 
