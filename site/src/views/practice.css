@@ -26,7 +26,7 @@ footer { margin-top: 0.9rem; font-size: 0.85rem }
   letter-spacing: 0;
 }
 
-#original { margin-top: 0.7rem; white-space: pre-wrap; cursor: text }
+#original { display: block; margin-top: 0.7rem; white-space: pre-wrap; cursor: text }
 
 .in-focus {
   text-decoration: underline 0.09em var(--slow);

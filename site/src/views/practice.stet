@@ -72,7 +72,7 @@ view Original() {
   live steps = session.typing.steps()
   live reach = alignment.reach(@steps)
 
-  <p id="original" on.click={focus_field()}>
+  <label id="original" for="typing">
     for at, key in session.line.text.bytes key at {
       <span
         class.done={at < @reach}
@@ -84,7 +84,7 @@ view Original() {
       </span>
     }
     <span class="line-end" class.caret={@reach == session.line.text.size}></span>
-  </p>
+  </label>
 }
 
 // A letter that was added has no place in the original, so the one before it takes the mark.
