@@ -47,3 +47,13 @@ pub fn type_keys(tab: BrowserTab, keys: [u8]) {
 }
 
 pub fn copy_line(tab: BrowserTab) { type_keys(tab, "{shown_line(tab)} ") }
+
+// An element's inline style, as in "left:30% width:5%".
+pub fn style_of(tab: BrowserTab, selector: Str) -> Text {
+  (tab.attribute(css(selector), "style") else "")
+    .replace(": ", ":")
+    .replace(";", " ")
+    .words()
+    .list()
+    .join(" ")
+}

@@ -1,5 +1,5 @@
 import test_tabs { css }
-import ../at_the_page { known_typist, open_with }
+import ../at_the_page { known_typist, open_with, style_of }
 
 test "each finger, row and kind of move shows its own lag" with test_tabs {
   var typist = known_typist()
@@ -20,4 +20,6 @@ test "a slow row and a slow kind of move are both found" with test_tabs {
   tab = open_with(typist)
   expect tab.texts(css(".by-row b")) == ["-10%", "0%", "+30%"]
   expect tab.texts(css(".bar.slow")) == ["bottom row +30%", "same finger +30%"]
+  expect style_of(tab, ".by-row .slow i") == "left:30% width:30%"
+  expect style_of(tab, ".by-row h3 + .bar i") == "left:20% width:10%"
 }

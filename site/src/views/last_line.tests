@@ -1,5 +1,5 @@
 import test_tabs { css, open_tab, wait }
-import ../at_the_page { shown_line, type_keys }
+import ../at_the_page { shown_line, style_of, type_keys }
 
 test "the last line shows its mistake and its slow movement" with test_tabs {
   tab = open_tab("/")
@@ -17,4 +17,5 @@ test "the last line shows its mistake and its slow movement" with test_tabs {
   expect tab.texts(css(".mistake .got")) == [line[..2].reversed().utf8_lossy()]
   expect tab.attribute(css(".strip .lagging"), "data-tip")
     == "{line[end - 1..].utf8_lossy()}: 240 ms"
+  expect style_of(tab, ".strip .lagging") == "height:80%"
 }

@@ -1,5 +1,5 @@
 import test_tabs { css, open_tab }
-import ../at_the_page { copy_line, known_typist, open_with }
+import ../at_the_page { copy_line, known_typist, open_with, style_of }
 
 with test_tabs
 
@@ -11,6 +11,7 @@ test "the totals and the charts follow the scores" {
   expect tab.attribute(css(".progress polyline"), "points") == "0,160 600,53"
   expect tab.texts(css(".progress .bar"))
     == ["swapped 2", "doubled 0", "neighboring key 1", "skipped 1", "wrong key 0", "extra key 0"]
+  expect style_of(tab, ".progress h3 + .bar i") == "width:50%"
 }
 
 test "the totals cover the last ten lines, and pass over one that has no speed" {
