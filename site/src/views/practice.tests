@@ -97,3 +97,99 @@ test "a paste changes nothing, and the hint says why until the next key" {
   tab.press(each("s", "backspace"))
   expect tab.texts(css(".hint")) == usual_hint
 }
+
+table CursorKey | keys: Str {
+  left          | "left"
+  right         | "right"
+  up            | "up"
+  down          | "down"
+  home          | "home"
+  end           | "end"
+  page_up       | "pageup"
+  word_left     | "ctrl+left"
+  select_left   | "shift+left"
+  select_home   | "shift+home"
+  select_all    | "ctrl+a"
+}
+
+table Spot     | x: F64 {
+  start        | 2.0
+  first_word   | 30.0
+  later_word   | 150.0
+  past_the_end | 1000.0
+}
+
+// Something that's done to the copy, and isn't typing.
+type Detour =
+  | key(CursorKey)
+  | click(Spot)
+  | double_click(Spot)
+  | drag(Spot, Spot)
+  | click_original
+  | tab_away_and_back
+  | delete
+  | paste
+  | cut
+
+fn take_detour(tab: BrowserTab, detour: Detour) {
+  wait(150ms)
+  match detour {
+    :key(key) => tab.press(key.keys)
+    :click(spot) => click_copy_at(tab, spot.x)
+    :double_click(spot) => {
+      tab.point_at(field, spot.x, 20.0)
+      tab.double_click(field)
+    }
+    :drag(from, to) => {
+      tab.point_at(field, from.x, 20.0)
+      tab.pointer_down()
+      tab.point_at(field, to.x, 20.0)
+      tab.pointer_up()
+    }
+    :click_original => tab.click(css("#original"))
+    :tab_away_and_back => {
+      tab.press("tab")
+      tab.press("shift+tab")
+    }
+    :delete => tab.press("delete")
+    :paste => tab.paste(field, "s")
+    :cut => tab.press("ctrl+x")
+  }
+}
+
+// One or two detours, perhaps Backspace, and then the two keys that are due.
+data Turn { detour: Detour, another: Detour?, has_backspace: Bool }
+type Turns = List<Turn> where 4 <= it.size <= 12
+
+test "no detour changes the copy, makes a mistake or is timed" (turns: Turns) {
+  set_time_limit(120s)
+  (tab, line) = begin_line()
+
+  // For each character of the copy, whether its key came straight after the one before it.
+  var is_timed = List.filled(14, true)
+  for turn in turns {
+    take_detour(tab, turn.detour)
+    if turn.another is some(detour) { take_detour(tab, detour) }
+    expect tab.value(field).bytes == line[..is_timed.size]
+    if turn.has_backspace {
+      tab.press("backspace")
+      _ = is_timed.pop()
+      expect tab.value(field).bytes == line[..is_timed.size]
+    }
+
+    type_keys(tab, line[is_timed.size..is_timed.size + 2])
+    is_timed.extend([false, true])
+    expect tab.value(field).bytes == line[..is_timed.size]
+  }
+
+  finish_with(tab, line[is_timed.size..])
+  is_timed.grow_by(line.size - is_timed.size, true)
+  var expected = List<Text>()
+  for at in 1..line.size {
+    pair = line[at - 1..at + 1]
+    if is_timed[at] and not pair.has(' ') { expected.push("{pair.utf8_lossy()} 100") }
+  }
+
+  times = saved_profile(tab).records.flat_map(it => it.gaps.map(gap => "{it.pair.letters()} {gap}"))
+  expect accuracies(tab) == [100] and times.sorted() == expected.sorted()
+}
