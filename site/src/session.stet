@@ -14,13 +14,14 @@ pub live words = @typist.lesson.words()
 pub var pinned: Pair? = none
 pub var line = compose_line()
 pub var typing = Attempt(@line.text)
+pub live copy_text = @typing.typed().utf8_lossy()
 pub var last_review: Review? = none
 
 // The example goes at the first key, and doesn't come back if that's erased.
 var has_typed = false
 pub live is_newcomer = @typist.lines_typed == 0 and not @has_typed
 
-pub type Notice = too_early | too_different | new_keys(Lesson)
+pub type Notice = too_early | not_typed | too_different | new_keys(Lesson)
 pub var notice: Notice? = none
 
 fn compose_line() -> Line {
@@ -38,16 +39,28 @@ pub fn start_over() {
   @notice = none
 }
 
-// Takes the field's new text. Only a key or an erasure at its end is typing, so any other change,
-// such as a paste, is turned down. Caps Lock is forgiven, since the fingers move in the same way.
+// Takes the field's text after an edit at its end. Only one key or an erasure is typing, so a word
+// that comes all at once is refused. Caps Lock is forgiven, since the fingers move in the same way.
 pub fn follow_field(text: Str) {
   now_ms = Clock.monotonic_micros() / 1000
-  (typed, field) = (@typing.typed().utf8_lossy(), text.lower_ascii())
+  (typed, field) = (@copy_text, text.lower_ascii())
+  clear_refusal()
   if typed.starts_with(field) {
     @typing.erase_to(field.size, now_ms)
   } else if field.strip_prefix(typed) is some(added) and added.char_count() == 1 {
     press(if added.size == 1 { added[0] } else { '?' }, now_ms)
+  } else {
+    refuse_edit()
   }
+}
+
+pub fn refuse_edit() {
+  look_away()
+  @notice = :not_typed
+}
+
+pub fn clear_refusal() {
+  if @notice == Notice.not_typed { @notice = none }
 }
 
 fn press(key: u8, now_ms: Size) {

@@ -32,10 +32,23 @@ pub view Practice() {
       autocapitalize="none"
       autocorrect="off"
       spellcheck="false"
-      value={session.typing.typed().utf8_lossy()}
-      on.input={session.follow_field(value)}
+      value={session.copy_text}
+      on.beforeinput={prepare_edit(event)}
+      on.compositionstart={put_cursor_at_end()}
+      on.input={
+        session.follow_field(value)
+        put_cursor_at_end()
+      }
+      on.paste.prevent={session.refuse_edit()}
+      on.cut.prevent={session.refuse_edit()}
+      on.drop.prevent={session.refuse_edit()}
+      on.keydown={
+        session.clear_refusal()
+        if is_cursor_key_or_shortcut(event) { session.look_away() }
+      }
       on.keydown.enter={session.finish()}
       on.keydown.escape={session.start_over()}
+      on.pointerdown={session.look_away()}
       on.blur={session.look_away()}
     />
     <footer>
@@ -43,6 +56,32 @@ pub view Practice() {
       <Keys/>
     </footer>
   </section>
+}
+
+// The browser edits wherever the cursor is, so that goes to the end just before each edit.
+fn prepare_edit(event: TextEvent) {
+  if event.input_type == "deleteByDrag" {
+    event.prevent_default()
+    return session.refuse_edit()
+  }
+
+  // An input method selects the word that it's composing, in order to replace it.
+  if event.is_composing { return }
+
+  // A phone's keyboard can move the cursor with no key or click, so that may only show now.
+  end = session.copy_text.size
+  if event.selection != (end, end) {
+    session.look_away()
+    put_cursor_at_end()
+  }
+}
+
+fn put_cursor_at_end() { Window.place_caret("typing", session.copy_text) }
+
+fn is_cursor_key_or_shortcut(event: KeyEvent) -> Bool {
+  event.key.starts_with("Arrow")
+    or event.key is "Home" | "End" | "PageUp" | "PageDown" | "Delete"
+    or (event.key.size == 1 and (event.ctrl or event.meta))
 }
 
 view Focus() {
@@ -105,6 +144,7 @@ view Hint() {
         " starts this one over."
       }
       some(:too_early) => "There's more of the line to type. Esc starts it over."
+      some(:not_typed) => "The line has to be typed, so a paste, cut or drop changes nothing."
       some(:too_different) => "That was too far from the line to count. Are your hands on F and J?"
       some(:new_keys(taught)) => "New keys: {spelled_out(taught.new_keys)}"
     }

@@ -1,3 +1,4 @@
+import random
 import test_tabs { BrowserTab, css, open_tab, wait }
 import ../at_the_page { saved_profile, shown_line, type_keys }
 
@@ -98,6 +99,31 @@ test "a paste changes nothing, and the hint says why until the next key" {
   expect tab.texts(css(".hint")) == usual_hint
 }
 
+test "a cut or a drop changes nothing, and the hint says why until the next key" {
+  set_time_limit(120s)
+  (tab, line) = begin_line()
+  tab.press("ctrl+a")
+  if each(true, false) {
+    tab.press("ctrl+x")
+  } else {
+    tab.add_file("line.txt", "text/plain", line)
+    tab.drop_files(field, ["line.txt"])
+  }
+
+  expect tab.value(field).bytes == line[..14] and tab.texts(css(".hint")) == [must_type]
+  tab.press("left")
+  expect tab.has_text(css(".hint"), "after the last word")
+}
+
+test "a whole word is erased from the end, wherever the cursor is" {
+  set_time_limit(120s)
+  tab = open_in_chromium()
+  type_keys(tab, "shed glad")
+  tab.press(each("end", "home"))
+  tab.press("ctrl+backspace")
+  expect tab.value(field) == "shed "
+}
+
 table CursorKey | keys: Str {
   left          | "left"
   right         | "right"
@@ -159,10 +185,42 @@ fn take_detour(tab: BrowserTab, detour: Detour) {
 
 // One or two detours, perhaps Backspace, and then the two keys that are due.
 data Turn { detour: Detour, another: Detour?, has_backspace: Bool }
-type Turns = List<Turn> where 4 <= it.size <= 12
 
-test "no detour changes the copy, makes a mistake or is timed" (turns: Turns) {
+fn all_detours() -> List<Detour> {
+  var detours: List<Detour> = [:click_original, :tab_away_and_back, :delete, :paste, :cut]
+  for key in CursorKey.all { detours.push(:key(key)) }
+  for spot in Spot.all {
+    detours.extend([:click(spot), :double_click(spot), :drag(:later_word, spot)])
+  }
+
+  detours
+}
+
+// Each detour comes before a key, before Backspace, and after another that's drawn at random.
+fn drawn_turns() -> List<Turn> {
+  var rng = random.new(1), turns = List<Turn>()
+  detours = all_detours()
+  for detour in detours {
+    drawn = detours[rng.below(detours.size)]
+    turns.push(Turn { detour, another: none, has_backspace: false })
+    turns.push(Turn { detour, another: none, has_backspace: true })
+    turns.push(Turn { detour: drawn, another: detour, has_backspace: rng.below(2) == 0 })
+  }
+
+  // These do the most harm to a selection.
+  for another in [Detour.delete, :paste, :cut] {
+    turns.push(Turn { detour: :key(:select_all), another, has_backspace: false })
+  }
+
+  rng.shuffle(edit turns)
+  turns
+}
+
+test "no detour changes the copy, makes a mistake or is timed" {
   set_time_limit(120s)
+  all_turns = drawn_turns()
+  lines = all_turns.chunks(15).list()  // The shortest line has room for this many.
+  turns = lines[each(0..lines.size)]
   (tab, line) = begin_line()
 
   // For each character of the copy, whether its key came straight after the one before it.
