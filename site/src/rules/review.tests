@@ -59,3 +59,43 @@ test "one skipped letter is one mistake, wherever the typist backs up to" {
     }
   }
 }
+
+// The line, with each erased mistake after the letter that it's shown at.
+fn marked(keys: Str) -> Text {
+  review = reviewed(keys)
+  var text = ""
+  for step in review.steps {
+    text.add(review.line.bytes[step.line_at..step.line_at + step.kind.of_line].utf8_lossy())
+    for mistake in review.erased_at(step) { text.add("({mistake.kind.name})") }
+  }
+
+  text
+}
+
+test marked {
+  "the fi1<eld"         => "the fie(wrong)ld"
+  "te fi1<eld"          => "the fie(wrong)ld"
+  "the fei<<ield"       => "the fi(swapped)eld"
+  "te fie<<<<<he field" => "th(skipped)e field"
+  "1the<<<<the field"   => "t(extra)he field"
+  "the fielddd<<"       => "the field(doubled)(doubled)"
+  "the fi1<<eild"       => "the fie(wrong)ld"
+}
+
+type KeyChoice = Int where 0 <= it < 10
+
+test "every erased mistake is shown just once" (choices: List<KeyChoice>) {
+  var typing = Attempt("the field")
+  for choice in choices {
+    key = "the fi1<<<"[choice]
+    if key == '<' {
+      typing.erase_to(max(typing.strokes.size - 1, 0), 0)
+    } else {
+      typing.press(key, 0)
+    }
+  }
+
+  review = of(typing)
+  shown = review.steps.flat_map(step => review.erased_at(step))
+  expect shown.size == review.erased.size and review.erased.all(mistake => shown.has(mistake))
+}

@@ -16,6 +16,11 @@ small { margin-left: 0.6rem }
 .mistake .due { background: var(--destructive-soft) }
 .mistake .got { color: var(--destructive); background: var(--destructive-soft) }
 
+/* A mistake that was left in is filled in red, and one that was erased is outlined in blue. */
+.retyped .due { outline: 2px dashed var(--ink); outline-offset: -1px; border-radius: 3px }
+.erased { color: var(--ink) }
+.step .erased { display: grid; place-items: center; min-height: 1.3em; font-size: 0.52em }
+
 /* A time belongs to a movement, so its bar stands between the two letters. */
 .time { display: flex; align-items: end; translate: -0.4ch }
 i { width: 0.8ch; background: var(--plain); border-radius: 3px 3px 0 0 }

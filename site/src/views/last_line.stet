@@ -1,4 +1,5 @@
 // The line that was just finished, with the copy aligned under it and each movement's time above.
+import icons { Icon }
 import ../rules/alignment { Kind, Step }
 import ../rules/records
 import ../rules/review { Review }
@@ -28,14 +29,18 @@ pub view LastLine(line: Review, usual: Gap?) {
           }
         }
         if not line.erased.is_empty() {
-          <li class="muted">"You erased {line.erased.size} of these."</li>
+          <li class="muted">
+            <span class="erased"><Icon name={icons.delete}/></span>
+            " You erased {line.erased.size} of these."
+          </li>
         }
       </ul>
       <small class="muted">"Each bar is the time from one letter to the next."</small>
     </header>
     <div class="strip" aria-hidden="true">
       for index, step in line.steps key index {
-        <div class="step" class.mistake={step.is_mistake()}>
+        erased = line.erased_at(step)
+        <div class="step" class.mistake={step.is_mistake()} class.retyped={not erased.is_empty()}>
           <span class="time">
             if line.timing_at(index) is some(timing) and usual is some(pace) {
               lag = records.lag(timing.gap, pace)
@@ -47,9 +52,12 @@ pub view LastLine(line: Review, usual: Gap?) {
             }
           </span>
           <span class="due">{due(line, step)}</span>
-          <span class="got">
-            if step.is_mistake() { {got(line, step)} }
-          </span>
+          if step.is_mistake() { <span class="got">{got(line, step)}</span> }
+          for at, mistake in erased key at {
+            <span class="erased" data-tip="{mistake_name(mistake.kind)}, erased">
+              <Icon name={icons.delete}/>
+            </span>
+          }
         </div>
       }
     </div>

@@ -19,3 +19,24 @@ test "the last line shows its mistake and its slow movement" with test_tabs {
     == "{line[end - 1..].utf8_lossy()}: 240 ms"
   expect style_of(tab, ".strip .lagging") == "height:80%"
 }
+
+test "an erased mistake and one that's left in are each marked in their own way" with test_tabs {
+  set_time_limit(120s)
+  tab = open_tab("/")
+  line = shown_line(tab).bytes
+  erased = if line[14] == ' ' { 15 } else { 14 }
+  left = line.size - 2
+  type_keys(tab, concat([line[..erased], "1"]))
+  tab.press("backspace")
+  type_keys(tab, concat([line[erased..left], "1", line[left + 1..], " "]))
+
+  expect tab.texts(css(".verdict li"))[2..] == ["2 × wrong key", "You erased 1 of these."]
+  expect tab.count(css(".strip .erased")) == 1 and tab.count(css(".strip .mistake")) == 1
+  expect tab.texts(css(".step.mistake:nth-child({left + 1}) .got")) == ["1"]
+  place = ".step.retyped:nth-child({erased + 1})"
+  expect tab.attribute(css("{place} .erased"), "data-tip") == "wrong key, erased"
+
+  // The sign fits under its letter, and doesn't spread the line.
+  sign = tab.bounding_box(css("{place} .erased"))
+  expect (sign.width - tab.bounding_box(css(".step:first-child")).width).abs() < 1.0
+}
