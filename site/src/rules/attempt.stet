@@ -57,7 +57,8 @@ pub fn Attempt.erase_to(edit self, size: Size, now_ms: Size) {
 // The typist has left, however briefly.
 pub fn Attempt.interrupt(edit self) {
   // With no last key to measure from, `press` can't time the next one.
-  claim @stopwatch.last_key_ms is none and @strokes == old @strokes
+  claim @stopwatch.last_key_ms is none
+  claim identical(self, Attempt { ..old self, stopwatch: @stopwatch })
 
   @stopwatch.stop()
 }

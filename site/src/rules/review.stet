@@ -1,6 +1,7 @@
 // What a finished line says about the typist.
 import ./alignment { Step }
 import ./attempt { Attempt, Stroke }
+import ./distance
 import ./pairs { Pair }
 import ./stopwatch { Gap }
 
@@ -16,6 +17,14 @@ pub data Review {
 }
 
 pub fn of(attempt: Attempt) -> Review {
+  // An exact copy in which no mistake was erased scores 100%, whatever became of its times.
+  claim if attempt.line.size > 0
+      and attempt.typed() == attempt.line.bytes
+      and attempt.erased().is_empty() {
+    result.accuracy() == 100
+  }
+
+  proof distance.exact_copy_has_none(attempt.line.bytes, attempt.line.bytes, true, 0)
   steps = attempt.steps(is_finished: true)
   Review {
     line: attempt.line,
