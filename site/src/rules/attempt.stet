@@ -1,5 +1,6 @@
 // One line while it's being typed.
 import ./alignment { Copying, Step }
+import ./events { Event }
 import ./stopwatch { Gap, Stopwatch }
 
 // How far the typing may run past the line's length. It keeps a held key from slowing the page.
@@ -18,9 +19,30 @@ pub type Attempt {
   erased_earlier: List<Step> = [],
   // During a run of Backspaces, the mistakes that there were when it began.
   before_erasing: List<Step>? = none,
+  pub readonly history: ProofOnly<List<Event>> = proof_only([]),
 }
+  // Each time in the copy is that of a move which the typist made, between just those two keys.
+  claim every at, stroke in @strokes {
+    if stroke.gap is some(gap) {
+      at > 0 and events.has_move(@history, @strokes[at - 1].key, stroke.key, gap)
+    }
+  }
+  // If the next key can be timed, the last thing that he did was to press the copy's last key.
+  claim if @stopwatch.last_key_ms is some(at_ms) and @before_erasing is none {
+    @strokes.last() is some(last)
+      and (@strokes.size >= @line.size + spare_keys
+        or @history.last() == Event.key(last.key, at_ms))
+  }
+  // And a key that went into the copy leaves the stopwatch running.
+  claim if @history.last() is some(:key(_, at_ms)) and 0 < @strokes.size < @line.size + spare_keys {
+    @stopwatch.last_key_ms == at_ms and @before_erasing is none
+  }
 
-pub fn Attempt.new(line: Str) -> Attempt { Attempt { line } }
+pub fn Attempt.new(line: Str) -> Attempt {
+  claim result.line == line and result.history.is_empty()
+
+  Attempt { line }
+}
 
 pub fn Attempt.typed(self) -> List<u8> { @strokes.map(stroke => stroke.key) }
 
@@ -38,28 +60,50 @@ pub fn Attempt.press(edit self, key: u8, now_ms: Size) {
     }
   }
 
+  // A key that comes straight after another, with no pause, does get its time.
+  claim if old @history.last() is some(:key(_, last)) and 1 <= now_ms - last <= 1500 {
+    if 0 < old @strokes.size < @line.size + spare_keys {
+      @strokes == old @strokes + [Stroke { key, gap: now_ms - last }]
+    }
+  }
+
+  claim @history == old @history + [Event.key(key, now_ms)]
+
   // A space before the first letter is left over from the last line.
-  if @is_full() or (key == ' ' and @strokes.is_empty()) { return }
-  gap = @stopwatch.lap(now_ms)
-  @presses.push(gap)
-  @erased_earlier = @erased()
-  came_from_backspace = @before_erasing.take() is not none
-  @strokes.push(Stroke { key, gap: if came_from_backspace { none } else { gap } })
+  is_ignored = @is_full() or (key == ' ' and @strokes.is_empty())
+  if not is_ignored {
+    @erased_earlier = @erased()
+    gap = @stopwatch.lap(now_ms)
+    @presses.push(gap)
+    came_from_backspace = @before_erasing.take() is not none
+    @strokes.push(Stroke { key, gap: if came_from_backspace { none } else { gap } })
+  }
+
+  @history = proof_only(@history + [Event.key(key, now_ms)])
 }
 
 pub fn Attempt.erase_to(edit self, size: Size, now_ms: Size) {
+  claim if size < old @strokes.size {
+    @strokes == (old @strokes)[..size] and @history == old @history + [Event.erasure]
+  } else {
+    identical(self, old self)
+  }
+
   if size >= @strokes.size { return }
-  @presses.push(@stopwatch.lap(now_ms))
   if @before_erasing is none { @before_erasing = @steps().filter(step => step.is_mistake()) }
+  @presses.push(@stopwatch.lap(now_ms))
   @strokes.truncate(size)
+  @history = proof_only(@history + [Event.erasure])
 }
 
 // The typist has left, however briefly.
 pub fn Attempt.interrupt(edit self) {
   // With no last key to measure from, `press` can't time the next one.
   claim @stopwatch.last_key_ms is none
-  claim identical(self, Attempt { ..old self, stopwatch: @stopwatch })
+  claim identical(self, Attempt { ..old self, stopwatch: @stopwatch, history: @history })
+  claim @history == old @history + [Event.interruption]
 
+  @history = proof_only(@history + [Event.interruption])
   @stopwatch.stop()
 }
 
