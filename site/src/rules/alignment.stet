@@ -25,6 +25,25 @@ pub fn Step.is_mistake(self) -> Bool { @kind != :correct }
 // How many of the line's letters these steps have covered.
 pub fn reach(steps: [Step]) -> Int { steps.sum(step => Int(step.kind.of_line)) }
 
+// Whether each step starts where the one before it ended, and a correct one has the right key.
+pub spec fn is_lined_up(steps: [Step], line: [u8], typed: [u8]) -> Bool {
+  every at, step in steps {
+    starts_in_place = if at == 0 {
+      step.line_at == 0 and step.typed_at == 0
+    } else {
+      step.line_at == steps[at - 1].line_at + steps[at - 1].kind.of_line
+        and step.typed_at == steps[at - 1].typed_at + steps[at - 1].kind.of_typed
+    }
+
+    starts_in_place
+      and if step.kind == :correct {
+        step.line_at < line.size
+          and step.typed_at < typed.size
+          and line[step.line_at] == typed[step.typed_at]
+      }
+  }
+}
+
 // Until a copy is finished, the rest of the line is still to come, and so hasn't been skipped.
 pub data Copying { line: [u8], typed: [u8], is_finished: Bool }
 
@@ -101,6 +120,7 @@ fn Copying.plan(self) -> List<List<Choice>> {
 pub fn Copying.align(self) -> List<Step> {
   claim result.count(step => step.is_mistake()) == @fewest_from(0, 0)
   claim every step in result { @allows(step.kind, step.line_at, step.typed_at) }
+  claim is_lined_up(result, @line, @typed)
   claim if @is_finished {
     result.count(step => step.kind == :skipped) >= @line.size - @typed.size
   }
@@ -110,6 +130,12 @@ pub fn Copying.align(self) -> List<Step> {
   while not @ends_at(i, j) {
     invariant steps.count(step => step.is_mistake()) + @fewest_from(i, j) == @fewest_from(0, 0)
     invariant steps.count(step => step.kind == :skipped) >= i - j
+    invariant is_lined_up(steps, @line, @typed)
+    invariant match steps.last() {
+      none => i == 0 and j == 0
+      some(last) =>
+        i == last.line_at + last.kind.of_line and j == last.typed_at + last.kind.of_typed
+    }
 
     kind = plan[i][j].kind
     steps.push(Step { kind, line_at: i, typed_at: j })

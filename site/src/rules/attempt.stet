@@ -9,6 +9,15 @@ const spare_keys = 20
 // A key that's in the text, and the time taken to move there straight from the key before it.
 pub data Stroke { key: u8, gap: Gap? }
 
+// Whether each time in a copy is that of a move which the typist made, between just those two keys.
+pub spec fn has_real_times(strokes: [Stroke], history: [Event]) -> Bool {
+  every at, stroke in strokes {
+    if stroke.gap is some(gap) {
+      at > 0 and events.has_move(history, strokes[at - 1].key, stroke.key, gap)
+    }
+  }
+}
+
 pub type Attempt {
   pub readonly line: Text,
   pub readonly strokes: List<Stroke> = [],
@@ -21,12 +30,7 @@ pub type Attempt {
   before_erasing: List<Step>? = none,
   pub readonly history: ProofOnly<List<Event>> = proof_only([]),
 }
-  // Each time in the copy is that of a move which the typist made, between just those two keys.
-  claim every at, stroke in @strokes {
-    if stroke.gap is some(gap) {
-      at > 0 and events.has_move(@history, @strokes[at - 1].key, stroke.key, gap)
-    }
-  }
+  claim has_real_times(@strokes, @history)
   // If the next key can be timed, the last thing that he did was to press the copy's last key.
   claim if @stopwatch.last_key_ms is some(at_ms) and @before_erasing is none {
     @strokes.last() is some(last)

@@ -4,6 +4,7 @@ import ./alignment { Kind }
 import ./lesson { Lesson }
 import ./records { Record, Standing }
 import ./review { Review, Try }
+import ./stopwatch { Gap }
 
 pub const lines_to_advance = 3
 pub const accuracy_to_advance = 95
@@ -23,9 +24,28 @@ pub data Profile {
 
 pub Profile is Json
 
+spec fn gains_only_real_times(was: [Record], now: [Record], line: Review) -> Bool {
+  was.size <= now.size and every at, record in now {
+    earlier = was.get(at) else Record { pair: record.pair }
+    record.pair == earlier.pair
+      and (every gap in record.gaps { earlier.gaps.has(gap) or line.has_move(record.pair, gap) })
+      and (record.gaps == earlier.gaps or any gap: Gap { line.has_move(record.pair, gap) })
+  }
+}
+
 pub fn Profile.learn(edit self, line: Review) {
+  // A pair only gains a time if the typist went straight from its first key to its second in just
+  // that time, with no pause, interruption or erasure between them. If he never did, its times stay
+  // as they were.
+  claim gains_only_real_times(old @records, @records, line)
+
   if not line.is_useful() { return }
-  for latest in line.tries() { @add_try(latest) }
+  for latest in line.tries() {
+    invariant gains_only_real_times(old @records, @records, line)
+
+    @add_try(latest)
+  }
+
   @note_worst_lags()
   @add_score(line)
   if line.accuracy() >= accuracy_to_advance { @accurate_lines += 1 }

@@ -2,21 +2,28 @@
 import ./alignment { Step }
 import ./attempt { Attempt, Stroke }
 import ./distance
+import ./events { Event }
 import ./pairs { Pair }
 import ./stopwatch { Gap }
 
 // Below this, the hands were probably on the wrong keys, and the mistakes would mislead.
 const least_useful_accuracy = 60
 
-pub data Review {
-  line: Text,
-  strokes: List<Stroke>,
-  steps: List<Step>,
-  erased: List<Step>,
-  words_a_minute: Int?,
+pub type Review {
+  pub readonly line: Text,
+  pub readonly strokes: List<Stroke>,
+  pub readonly steps: List<Step>,
+  pub readonly erased: List<Step>,
+  pub readonly words_a_minute: Int?,
+  pub readonly history: ProofOnly<List<Event>>,
 }
+  claim alignment.is_lined_up(@steps, @line.bytes, @strokes.map(stroke => stroke.key))
+  claim attempt.has_real_times(@strokes, @history)
 
 pub fn of(attempt: Attempt) -> Review {
+  claim result.line == attempt.line and result.strokes == attempt.strokes
+  claim result.history == attempt.history
+
   // An exact copy in which no mistake was erased scores 100%, whatever became of its times.
   claim if attempt.line.size > 0
       and attempt.typed() == attempt.line.bytes
@@ -32,6 +39,7 @@ pub fn of(attempt: Attempt) -> Review {
     erased: without_repeats(attempt.erased(), steps),
     steps,
     words_a_minute: words_a_minute(attempt),
+    history: attempt.history,
   }
 }
 
@@ -76,11 +84,17 @@ pub fn Review.accuracy(self) -> Int { max(@line.size - @mistakes().size, 0) * 10
 
 pub fn Review.is_useful(self) -> Bool { @accuracy() >= least_useful_accuracy }
 
+// Whether the typist went straight from this pair's first key to its second, in just this time.
+pub spec fn Review.has_move(self, pair: Pair, gap: Int) -> Bool {
+  events.has_move(@history, pair.from, pair.to, gap)
+}
+
 pub data Timing { pair: Pair, gap: Gap }
 
 // The movement that ends at this step. It's only timed if both of its keys were right.
 pub fn Review.timing_at(self, index: Size) -> Timing? {
   claim if result is some(timing) { @strokes[@steps[index].typed_at].gap == timing.gap }
+  claim if result is some(timing) { @has_move(timing.pair, timing.gap) }
 
   step = @steps[index]
   if index == 0 or step.is_mistake() or @steps[index - 1].is_mistake() { return none }
@@ -91,6 +105,12 @@ pub fn Review.timing_at(self, index: Size) -> Timing? {
 pub data Try { pair: Pair, gap: Gap?, has_tripped: Bool }
 
 pub fn Review.tries(self) -> List<Try> {
+  // Whatever mistakes have shifted the copy, a time only goes to the pair whose keys it was
+  // between.
+  claim every it in result {
+    if it.gap is some(gap) { @has_move(it.pair, gap) }
+  }
+
   tripped_at = @mistakes().map(blamed_position)
   var tries = List<Try>()
   for at in 1..@line.size {
