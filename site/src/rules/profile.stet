@@ -2,6 +2,7 @@
 import json { Json }
 import ./alignment { Kind }
 import ./lesson { Lesson }
+import ./pairs { Pair }
 import ./records { Record, Standing }
 import ./review { Review, Try }
 import ./stopwatch { Gap }
@@ -33,14 +34,37 @@ spec fn gains_only_real_times(was: [Record], now: [Record], line: Review) -> Boo
   }
 }
 
+spec fn saved_times(all: [Record], pair: Pair) -> [Gap] {
+  index = all.find_where(record => record.pair == pair) else return []
+  all[index].gaps
+}
+
+spec fn new_times(tries: [Try], pair: Pair) -> [Gap] {
+  tries.filter_map(it => if it.pair == pair { it.gap } else { none })
+}
+
+// Only a save that was written by hand can have more than nine times for a pair.
+spec fn adds_each_time(was: [Record], now: [Record], tries: [Try]) -> Bool {
+  every pair: Pair {
+    if saved_times(was, pair).size <= 9 {
+      saved_times(now, pair) == records.last_nine(saved_times(was, pair) + new_times(tries, pair))
+    }
+  }
+}
+
 pub fn Profile.learn(edit self, line: Review) {
   // A pair only gains a time if the typist went straight from its first key to its second in just
   // that time, with no pause, interruption or erasure between them. If he never did, its times stay
   // as they were.
   claim gains_only_real_times(old @records, @records, line)
 
+  // Each of the line's times is added to its pair's, once and in order, and the last nine are kept.
+  claim if line.is_useful() { adds_each_time(old @records, @records, line.tries()) }
+
   if not line.is_useful() { return }
-  for latest in line.tries() {
+  tries = line.tries()
+  for at, latest in tries {
+    invariant adds_each_time(old @records, @records, tries[..at])
     invariant gains_only_real_times(old @records, @records, line)
 
     @add_try(latest)
@@ -58,12 +82,18 @@ pub fn Profile.begin(edit self, chosen: Lesson) {
 }
 
 fn Profile.add_try(edit self, latest: Try) {
+  claim adds_each_time(old @records, @records, [latest])
+
   index = @records.find_where(record => record.pair == latest.pair) else @records.size
   if index == @records.size { @records.push(Record { pair: latest.pair }) }
   @records[index].add(latest)
 }
 
 fn Profile.note_worst_lags(edit self) {
+  claim every pair: Pair {
+    saved_times(@records, pair) == saved_times(old @records, pair)
+  }
+
   usual = records.usual_gap(@records)
   for edit record in @records {
     standing = record.standing(usual)

@@ -50,3 +50,41 @@ test "a long practice ends at the last lesson, and keeps only the recent scores"
 }
 
 test "nonsense changes nothing" { expect after(["xxxxxxxx"]) == Profile {} }
+
+// What comes before a key. To retype it is to press it and erase it first.
+type Lead = straight | pause | time_away | retype
+data Move { lead: Lead, gap: Gap }
+type Moves = List<Move> where 1 <= it.size <= 30
+
+test "each pair keeps the last nine times that were really between its keys" (moves: Moves) {
+  line = "she sheds his shed"
+  var typist = Profile {}, model = Map<Text, List<Gap>>(), now = 0
+  for round in 0..5 {
+    var attempt = attempt_at(line, "")
+    for at, key in line.bytes {
+      move = moves[(round * line.size + at) % moves.size]
+      match move.lead {
+        :pause => now += 1500
+        :time_away => attempt.interrupt()
+        :retype if at > 0 => {
+          attempt.press(key, now + 7)
+          attempt.erase_to(at, now + 8)
+          now += 8
+        }
+        else => {}
+      }
+
+      now += move.gap
+      attempt.press(key, now)
+      if at > 0 and line[at - 1] != ' ' and key != ' ' {
+        edit times = model.get_or_insert("{Char(line[at - 1])}{Char(key)}", [])
+        if move.lead == :straight { times.push(move.gap) }
+        if times.size == 10 { _ = times.remove(0) }
+      }
+    }
+
+    typist.learn(review.of(attempt))
+    expect typist.records.map(it => (it.pair.letters(), it.gaps))
+      == model.map((letters, times) => (letters, times))
+  }
+}

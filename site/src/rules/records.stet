@@ -23,7 +23,10 @@ pub data Record {
 
 pub Record is Json
 
+pub spec fn last_nine(gaps: [Gap]) -> [Gap] { gaps[max(gaps.size - 9, 0)..] }
+
 pub fn Record.add(edit self, latest: Try) {
+  claim if latest.gap is some(gap) and old @gaps.size <= 9 { @gaps == last_nine(old @gaps + [gap]) }
   claim if latest.gap is none { @gaps == old @gaps }
   claim every gap in @gaps { (old @gaps).has(gap) or latest.gap == gap }
 

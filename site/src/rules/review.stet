@@ -111,6 +111,16 @@ pub fn Review.tries(self) -> List<Try> {
     if it.gap is some(gap) { @has_move(it.pair, gap) }
   }
 
+  // No time is lost where both of a pair's letters were typed rightly, one after the other.
+  claim every index in 1..@steps.size {
+    step = @steps[index]
+    if not step.is_mistake()
+        and not @steps[index - 1].is_mistake()
+        and pairs.ending_at(@line, step.line_at) is some(pair) {
+      any it in result { it.pair == pair and it.gap == @strokes[step.typed_at].gap }
+    }
+  }
+
   tripped_at = @mistakes().map(blamed_position)
   var tries = List<Try>()
   for at in 1..@line.size {
@@ -122,6 +132,18 @@ pub fn Review.tries(self) -> List<Try> {
 }
 
 fn Review.gap_before(self, at: Int) -> Gap? {
+  claim every index, step in @steps {
+    if step.line_at == at and not step.is_mistake() { result == @timing_at(index)?.gap }
+  }
+
+  prove every later in 0..@steps.size {
+    every earlier in 0..later {
+      @steps[earlier].is_mistake() or @steps[earlier].line_at < @steps[later].line_at
+    }
+  } by {
+    alignment.steps_move_on(@steps, @line.bytes, @strokes.map(stroke => stroke.key), later)
+  }
+
   index = try @steps.find_where(step => step.line_at == at and not step.is_mistake())
   @timing_at(index)?.gap
 }
