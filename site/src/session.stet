@@ -64,7 +64,7 @@ pub fn clear_refusal() {
 }
 
 fn press(key: u8, now_ms: Size) {
-  if key == ' ' and @typing.is_at_end() { return finish() }
+  if @typing.is_ended_by(key) { return finish() }
   @typing.press(key, now_ms)
   @has_typed = true
   if @notice == Notice.too_early { @notice = none }

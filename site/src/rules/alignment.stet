@@ -130,6 +130,7 @@ pub fn Copying.align(self) -> List<Step> {
   claim result.count(step => step.is_mistake()) == @fewest_from(0, 0)
   claim every step in result { @allows(step.kind, step.line_at, step.typed_at) }
   claim is_lined_up(result, @line, @typed)
+  claim (reach(result) - @typed.size).abs() <= @fewest_from(0, 0)
   claim if @is_finished {
     result.count(step => step.kind == :skipped) >= @line.size - @typed.size
   }
@@ -139,6 +140,7 @@ pub fn Copying.align(self) -> List<Step> {
   while not @ends_at(i, j) {
     invariant steps.count(step => step.is_mistake()) + @fewest_from(i, j) == @fewest_from(0, 0)
     invariant steps.count(step => step.kind == :skipped) >= i - j
+    invariant reach(steps) == i and (i - j).abs() <= steps.count(step => step.is_mistake())
     invariant is_lined_up(steps, @line, @typed)
     invariant match steps.last() {
       none => i == 0 and j == 0

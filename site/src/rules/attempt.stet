@@ -1,5 +1,6 @@
 // One line while it's being typed.
 import ./alignment { Copying, Step }
+import ./distance
 import ./events { Event }
 import ./stopwatch { Gap, Stopwatch }
 
@@ -44,11 +45,18 @@ pub type Attempt {
 
 pub fn Attempt.new(line: Str) -> Attempt {
   claim result.line == line and result.history.is_empty()
+  claim result.strokes.is_empty() and result.has_erased_nothing()
 
   Attempt { line }
 }
 
 pub fn Attempt.typed(self) -> List<u8> { @strokes.map(stroke => stroke.key) }
+
+pub spec fn Attempt.keys(self) -> [u8] { @strokes.map(stroke => stroke.key) }
+
+pub spec fn Attempt.has_erased_nothing(self) -> Bool {
+  @erased_earlier.is_empty() and @before_erasing is none
+}
 
 pub fn Attempt.steps(self, is_finished: Bool = false) -> List<Step> {
   typed = @typed()
@@ -119,9 +127,23 @@ pub fn Attempt.erased(self) -> List<Step> {
 
 fn Attempt.is_full(self) -> Bool { @strokes.size >= @line.size + spare_keys }
 
+pub spec fn has_two_letters_at_each_end(line: [u8]) -> Bool {
+  line.size >= 2
+    and line[0] != ' '
+    and line[1] != ' '
+    and line[line.size - 2] != ' '
+    and line[line.size - 1] != ' '
+}
+
 // Whether a space now would be the one after the last word. Counting keys couldn't tell, since some
 // may have been skipped or doubled.
 pub fn Attempt.is_at_end(self) -> Bool {
+  claim if @keys() == @line.bytes { result }
+  claim if (@keys() + [' ']).is_prefix_of(@line.bytes) { not result }
+
   (line, typed) = (concat([@line, " "]), concat([@typed(), " "]))
+  proof if typed.is_prefix_of(line) { distance.exact_copy_has_none(line, typed, false, 0) }
   @is_full() or alignment.reach(Copying { line, typed, is_finished: false }.align()) == line.size
 }
+
+pub fn Attempt.is_ended_by(self, key: u8) -> Bool { key == ' ' and @is_at_end() }

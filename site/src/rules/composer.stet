@@ -1,5 +1,6 @@
 // Writes a practice line around the pairs that need it.
 import random { Rng }
+import ./attempt
 import ./lesson { Lesson }
 import ./pairs { Pair }
 import ./records { Standing }
@@ -17,6 +18,10 @@ pub type Line {
   pub readonly focus: List<Pair>,
 }
   claim every key in @text.bytes { @lesson.has(key) }
+  claim @text.size >= 44
+  // A space before the first letter is ignored, and one after the last ends the line. So if a word
+  // at either end had just one letter, skipping it would go wrong.
+  claim attempt.has_two_letters_at_each_end(@text.bytes)
 
 // Whether the letter at this position is half of a pair that the line works on.
 pub fn Line.is_in_focus(self, at: Int) -> Bool {
@@ -38,6 +43,7 @@ pub fn compose(taught: Lesson, standings: [Standing], pinned: Pair?, seed: Int) 
   var text = "", used = List<Int>()
   while text.size < least_size {
     invariant every key in text.bytes { taught.has(key) }
+    invariant text.is_empty() or attempt.has_two_letters_at_each_end(text.bytes)
 
     index = choose_word(words, used, aim_of_word(used.size, focus, tried), edit rng)
     if not text.is_empty() { text.push(' ') }

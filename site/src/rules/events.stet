@@ -3,6 +3,10 @@
 
 pub type Event = key(u8, at_ms: Size) | erasure | interruption
 
+pub spec fn keys(history: [Event]) -> [u8] {
+  history.filter_map(event => if event is :key(key, _) { some(key) } else { none })
+}
+
 // Whether the event at this position is the key `to`, and came `gap` ms after the key `from`, with
 // nothing between them and no pause.
 spec fn is_move_at(history: [Event], at: Int, from: u8, to: u8, gap: Int) -> Bool {

@@ -23,13 +23,21 @@ pub fn Lesson.has(self, key: u8) -> Bool {
   key == ' ' or Lesson.all.any(other => Int(other) <= Int(self) and other.new_keys.bytes.has(key))
 }
 
+// The claims on a Line say why a word such as "a" won't do.
+type Word = Text where it.size >= 2 and not it.bytes.has(' ')
+
 const word_list: [u8] = embed "words.txt"
-const vocabulary: List<Text> = word_list.words().list().map(word => word.utf8_lossy())
+
+const vocabulary: List<Word> = word_list.words()
+  .list()
+  .map(word => Word.of(word.utf8_lossy()) else panic("a word needs two letters"))
 
 pub fn Lesson.words(self) -> List<Text> {
   claim every word in result {
     every key in word.bytes { @has(key) }
   }
+
+  claim every word in result { word.size >= 2 and not word.bytes.has(' ') }
 
   vocabulary.filter(word => word.bytes.all(key => @has(key)))
 }

@@ -61,6 +61,16 @@ pub fn Profile.learn(edit self, line: Review) {
   // Each of the line's times is added to its pair's, once and in order, and the last nine are kept.
   claim if line.is_useful() { adds_each_time(old @records, @records, line.tries()) }
 
+  // The score that's saved is this line's, unless that's under 60%, and then nothing changes.
+  claim if line.accuracy() >= 60 {
+    @lines_typed == old @lines_typed + 1
+      and @scores.last() is some(score)
+      and score.accuracy == line.accuracy()
+      and score.mistakes == line.mistakes().map(step => step.kind)
+  } else {
+    identical(self, old self)
+  }
+
   if not line.is_useful() { return }
   tries = line.tries()
   for at, latest in tries {

@@ -28,7 +28,7 @@ pub fn of(attempt: Attempt) -> Review {
   claim if attempt.line.size > 0
       and attempt.typed() == attempt.line.bytes
       and attempt.erased().is_empty() {
-    result.accuracy() == 100
+    result.accuracy() == 100 and result.mistakes().is_empty()
   }
 
   proof distance.exact_copy_has_none(attempt.line.bytes, attempt.line.bytes, true, 0)

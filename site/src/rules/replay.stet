@@ -1,0 +1,43 @@
+// A whole line, from its first key to the saved score. The page makes the same calls in
+// session.stet, but one event at a time, so this is where a claim can cover them all.
+import ./attempt { Attempt }
+import ./composer { Line }
+import ./events { Event }
+import ./profile { Profile }
+import ./review
+
+// Takes the events, and then a space. Returns none unless the line ends at that space, and no
+// sooner.
+pub fn play(take typist: Profile, line: Line, history: [Event]) -> Profile? {
+  proved require not history.has(:erasure)
+
+  // The right keys in order score 100%, whatever pauses and interruptions come between them.
+  claim if events.keys(history) == line.text.bytes {
+    result is some(saved)
+      and saved.lines_typed == typist.lines_typed + 1
+      and saved.scores.last() is some(score)
+      and (score.accuracy == 100 and score.mistakes.is_empty())
+  }
+
+  var typing = Attempt(line.text)
+  for at, event in history {
+    invariant typing.line == line.text and typing.has_erased_nothing()
+    invariant if events.keys(history).first() != ' '
+        and events.keys(history).size <= line.text.size {
+      typing.keys() == events.keys(history[..at])
+    }
+
+    prove events.keys(history)
+      == events.keys(history[..at]) + events.keys([event]) + events.keys(history[at + 1..])
+    match event {
+      :key(key, _) if typing.is_ended_by(key) => return none
+      :key(key, at_ms) => typing.press(key, at_ms)
+      :interruption => typing.interrupt()
+      :erasure => panic("a replay has no erasures")
+    }
+  }
+
+  if not typing.is_ended_by(' ') { return none }
+  typist.learn(review.of(typing))
+  typist
+}
