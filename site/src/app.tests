@@ -32,6 +32,23 @@ test "after a skipped letter, the caret keeps its place and just one letter is m
   expect saved_profile(tab).scores[0].mistakes == [:skipped]
 }
 
+test "a line with a skip near either end can be ended, and is saved with that one mistake" {
+  tab = open_tab("/")
+  var keys = shown_line(tab).into_bytes()
+  size = keys.size
+  last_space = keys.find_last(' ') else panic("a line has several words")
+  _ = keys.remove(each(0, 1, last_space, size - 2, size - 1))
+  type_keys(tab, keys)
+  tab.press(each("space", "enter"))
+  expect saved_profile(tab).scores == [
+    profile.Score {
+      words_a_minute: 120,
+      accuracy: if size < 50 { 97 } else { 98 },
+      mistakes: [:skipped],
+    },
+  ]
+}
+
 test "neither a pause nor a moment away is recorded" {
   tab = open_tab("/")
   line = shown_line(tab)

@@ -86,6 +86,10 @@ spec fn Copying.is_best(self, choice: Choice, i: Size, j: Size) -> Bool {
   if @ends_at(i, j) { return true }
   @allows(kind, i, j)
     and choice.mistakes == kind.mistakes + @fewest_from(i + kind.of_line, j + kind.of_typed)
+    // A key is only called wrong or extra if a skip would need more mistakes.
+    and if kind is :wrong | :extra and i < @line.size {
+      choice.mistakes < 1 + @fewest_from(i + 1, j)
+    }
 }
 
 // Whether the plan has the best choice for every point that comes after this one.
@@ -126,11 +130,23 @@ fn Copying.plan(self) -> List<List<Choice>> {
   plan
 }
 
+// Whether the copy is one key short, with no other mistake, and both texts end in a word and a
+// space.
+spec fn Copying.is_ending_one_short(self) -> Bool {
+  last = @line.size - 1
+  last >= 2
+    and @typed.size == last
+    and @fewest_from(0, 0) <= 1
+    and (@line[last - 2] != ' ' and @line[last - 1] != ' ' and @line[last] == ' ')
+    and (@typed[last - 2] != ' ' and @typed[last - 1] == ' ')
+}
+
 pub fn Copying.align(self) -> List<Step> {
   claim result.count(step => step.is_mistake()) == @fewest_from(0, 0)
   claim every step in result { @allows(step.kind, step.line_at, step.typed_at) }
   claim is_lined_up(result, @line, @typed)
   claim (reach(result) - @typed.size).abs() <= @fewest_from(0, 0)
+  claim if @is_ending_one_short() { reach(result) == @line.size }
   claim if @is_finished {
     result.count(step => step.kind == :skipped) >= @line.size - @typed.size
   }
@@ -141,6 +157,7 @@ pub fn Copying.align(self) -> List<Step> {
     invariant steps.count(step => step.is_mistake()) + @fewest_from(i, j) == @fewest_from(0, 0)
     invariant steps.count(step => step.kind == :skipped) >= i - j
     invariant reach(steps) == i and (i - j).abs() <= steps.count(step => step.is_mistake())
+    invariant if @is_ending_one_short() and @ends_at(i, j) { i == @line.size }
     invariant is_lined_up(steps, @line, @typed)
     invariant match steps.last() {
       none => i == 0 and j == 0

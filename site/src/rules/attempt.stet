@@ -141,8 +141,25 @@ pub fn Attempt.is_at_end(self) -> Bool {
   claim if @keys() == @line.bytes { result }
   claim if (@keys() + [' ']).is_prefix_of(@line.bytes) { not result }
 
+  // After a skip, it's still the space after the last word that ends the line, and no earlier one.
+  claim if distance.lacks_one(@keys(), @line.bytes) and has_two_letters_at_each_end(@line.bytes) {
+    result
+  }
+
+  claim every skipped in 0..@line.size {
+    if (@keys() + [' ']).is_prefix_of(@line.bytes.without(skipped)) { not result }
+  }
+
   (line, typed) = (concat([@line, " "]), concat([@typed(), " "]))
   proof if typed.is_prefix_of(line) { distance.exact_copy_has_none(line, typed, false, 0) }
+  prove every skipped in 0..@line.size {
+    if typed.is_prefix_of(line.without(skipped)) {
+      distance.fewest_mistakes(line, typed, false, 0, 0) <= 1
+    }
+  } by {
+    distance.one_skip_has_at_most_one(line, typed, false, skipped)
+  }
+
   @is_full() or alignment.reach(Copying { line, typed, is_finished: false }.align()) == line.size
 }
 

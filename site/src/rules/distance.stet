@@ -1,4 +1,4 @@
-// What "the fewest mistakes" means, and two facts about it. Nothing here is ever run. It's the
+// What "the fewest mistakes" means, and some facts about it. Nothing here is ever run. It's the
 // definition that alignment.stet is proved against.
 
 // The fewest mistakes that explain typed[j..] as a copy of line[i..].
@@ -88,4 +88,20 @@ pub proof fn skip_adds_at_most_one(
   } else {
     shifting_is_free(line, typed, is_finished, skipped, i + 2, j + 1)
   }
+}
+
+pub spec fn lacks_one(typed: [u8], whole: [u8]) -> Bool {
+  any skipped in 0..whole.size { typed == whole.without(skipped) }
+}
+
+pub proof fn one_skip_has_at_most_one(line: [u8], typed: [u8], is_finished: Bool, skipped: Int) {
+  require 0 <= skipped < line.size and typed.is_prefix_of(line.without(skipped))
+  require not is_finished or typed.size == line.size - 1
+  claim fewest_mistakes(line, typed, is_finished, 0, 0) <= 1
+
+  whole = line[..typed.size + 1]
+  at = min(skipped, typed.size)
+  prove typed == whole.without(at)
+  exact_copy_has_none(line, whole, is_finished, 0)
+  skip_adds_at_most_one(line, whole, is_finished, at, 0, 0)
 }

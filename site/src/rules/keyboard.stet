@@ -53,6 +53,8 @@ pub fn Place.finger(self) -> Finger {
 
 // Whether two different keys touch.
 pub fn are_neighbors(one: u8, other: u8) -> Bool {
+  claim if other == ' ' { not result }
+
   a = place_of(one) else return false
   b = place_of(other) else return false
   one != other and a.rows_from(b) <= 1 and (a.quarters() - b.quarters()).abs() <= 4

@@ -71,6 +71,14 @@ pub fn Profile.learn(edit self, line: Review) {
     identical(self, old self)
   }
 
+  // The third line at 95% or better brings the next keys.
+  spec accurate = old @accurate_lines + if line.accuracy() >= 95 { 1 } else { 0 }
+  claim if line.accuracy() >= 60 and accurate >= 3 and old @lesson != lesson.last {
+    Int(@lesson) == Int(old @lesson) + 1 and @accurate_lines == 0
+  } else {
+    @lesson == old @lesson and @accurate_lines == accurate
+  }
+
   if not line.is_useful() { return }
   tries = line.tries()
   for at, latest in tries {

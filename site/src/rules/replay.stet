@@ -1,7 +1,9 @@
 // A whole line, from its first key to the saved score. The page makes the same calls in
 // session.stet, but one event at a time, so this is where a claim can cover them all.
+import ./alignment { Kind }
 import ./attempt { Attempt }
 import ./composer { Line }
+import ./distance
 import ./events { Event }
 import ./profile { Profile }
 import ./review
@@ -18,6 +20,26 @@ pub fn play(take typist: Profile, line: Line, history: [Event]) -> Profile? {
       and saved.scores.last() is some(score)
       and (score.accuracy == 100 and score.mistakes.is_empty())
   }
+
+  // With any one letter or space left out, the line still ends there, and one skip is all that's
+  // saved.
+  claim if distance.lacks_one(events.keys(history), line.text.bytes) {
+    result is some(saved)
+      and saved.lines_typed == typist.lines_typed + 1
+      and saved.scores.last() is some(score)
+      and score.mistakes == [Kind.skipped]
+      and score.accuracy == (line.text.size - 1) * 100 / line.text.size
+  }
+
+  // So a skip never keeps a line from counting toward the next keys.
+  claim if distance.lacks_one(events.keys(history), line.text.bytes) {
+    result is some(saved)
+      and (saved.accurate_lines == typist.accurate_lines + 1
+        or Int(saved.lesson) == Int(typist.lesson) + 1)
+  }
+
+  // The shortest line has 44 characters.
+  prove (line.text.size - 1) * 100 / line.text.size >= 97
 
   var typing = Attempt(line.text)
   for at, event in history {

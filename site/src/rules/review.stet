@@ -31,6 +31,24 @@ pub fn of(attempt: Attempt) -> Review {
     result.accuracy() == 100 and result.mistakes().is_empty()
   }
 
+  // If none was erased, the mistakes are the fewest that explain the copy.
+  claim if attempt.has_erased_nothing() {
+    result.mistakes().size
+      == distance.fewest_mistakes(attempt.line.bytes, attempt.keys(), true, 0, 0)
+  }
+
+  claim if attempt.has_erased_nothing() and distance.lacks_one(attempt.keys(), attempt.line.bytes) {
+    result.mistakes() is [only] and only.kind == :skipped
+  }
+
+  prove every skipped in 0..attempt.line.size {
+    if attempt.keys() == attempt.line.bytes.without(skipped) {
+      distance.fewest_mistakes(attempt.line.bytes, attempt.keys(), true, 0, 0) <= 1
+    }
+  } by {
+    distance.one_skip_has_at_most_one(attempt.line.bytes, attempt.keys(), true, skipped)
+  }
+
   proof distance.exact_copy_has_none(attempt.line.bytes, attempt.line.bytes, true, 0)
   steps = attempt.steps(is_finished: true)
   Review {
