@@ -1,5 +1,6 @@
 import widgets/dialog { ConfirmDialog }
 import widgets/tooltips { Tooltips }
+import ./rules/composer
 import ./rules/example
 import ./rules/records
 import ./session
@@ -8,6 +9,11 @@ import ./views/practice { Practice }
 import ./views/progress { Totals }
 import ./views/reports { Reports }
 import ./views/weak_pairs { WeakPairs }
+
+// These are the only ways to make a line or to save, and each claims to leave a line for the lesson
+// that's saved.
+claim never uses composer.compose except [session.compose_line]
+claim never uses Storage.set except [session.save_and_go_on, session.choose_lesson, session.forget]
 
 view Page() {
   live shown = if session.is_newcomer { example.typist } else { session.typist }

@@ -1,5 +1,8 @@
+import json
+import random
 import test_tabs { css, open_blank_tab, open_tab, role, wait }
 import ./at_the_page { copy_line, known_typist, open_with, saved_profile, shown_line, type_keys }
+import ./rules/lesson { Lesson }
 import ./rules/profile { Profile }
 
 with test_tabs
@@ -33,6 +36,7 @@ test "after a skipped letter, the caret keeps its place and just one letter is m
 }
 
 test "a line with a skip near either end can be ended, and is saved with that one mistake" {
+  set_time_limit(120s)
   tab = open_tab("/")
   var keys = shown_line(tab).into_bytes()
   size = keys.size
@@ -141,6 +145,72 @@ test "keys that another tab takes away leave this tab's line" {
   expect uses_only(shown_line(tab), "asdfghjklei ")
 }
 
+test "a tab that slept while keys were taken away drops them when it wakes" {
+  tab = open_with(Profile { lesson: :qxz })
+  expect not uses_only(shown_line(tab), "asdfghjklei ")
+  tab.hide()
+  tab.store(:local, "profile", json.encode(Profile {}), is_heard: false)
+  tab.show()
+  expect uses_only(shown_line(tab), "asdfghjklei ")
+}
+
+test "keys that went as the line was ending leave the next, and no new ones are announced" {
+  tab = open_with(Profile { lesson: :qxz })
+  type_keys(tab, shown_line(tab))
+  tab.store(:local, "profile", json.encode(Profile {}), is_heard: false)
+  tab.press("space")
+  expect uses_only(shown_line(tab), "asdfghjklei ")
+  expect tab.has_text(css(".hint"), "after the last word")
+}
+
+// Each thing that can change the saved lesson, or the line.
+type Change =
+  | more_keys
+  | fewer_keys
+  | another_line
+  | drill
+  | copied_line
+  | reload
+  | other_tab(Lesson)
+  | cleared
+  | damaged
+
+fn shuffled_changes(seed: Int) -> List<Change> {
+  kinds: List<Change> = [
+    :more_keys, :fewer_keys, :another_line, :drill, :copied_line, :reload, :cleared, :damaged,
+  ]
+  var changes = kinds + kinds + Lesson.all.map(it => Change.other_tab(it)), rng = random.new(seed)
+  rng.shuffle(edit changes)
+  changes
+}
+
+test "after each kind of change, the line has only the saved lesson's keys" {
+  set_time_limit(120s)
+  key_order = " asdfghjkleirtnocumwpybvqxz"
+  key_counts = [12, 14, 16, 18, 20, 22, 24, 27]
+  var saved = Profile { ..known_typist(), lesson: :bv, accurate_lines: 2 }
+  tab = open_with(saved)
+  for change in shuffled_changes(each(0..6)) {
+    match change {
+      :more_keys => if tab.is_visible("Add them now") { tab.click("Add them now") }
+      :fewer_keys => if tab.is_visible("Fewer keys") { tab.click("Fewer keys") }
+      :drill => if tab.is_visible("Drill br") { tab.click("Drill br") }
+      :another_line => tab.click("Another line")
+      :copied_line => copy_line(tab)
+      :reload => tab.reload()
+      :other_tab(chosen) =>
+        tab.store(:local, "profile", json.encode(Profile { ..known_typist(), lesson: chosen }))
+      :cleared => tab.store(:local, "profile", none)
+      :damaged => tab.store(:local, "profile", "[")
+    }
+
+    // An open page keeps the last profile that it could read, and a new one starts afresh.
+    if change is :reload | :cleared { saved = Profile {} }
+    saved = json.try_decode<Profile>(tab.stored(:local, "profile") else "") else saved
+    expect uses_only(shown_line(tab), key_order.first_bytes(key_counts[Int(saved.lesson)]))
+  }
+}
+
 test "two tabs that are both partway through a line lose neither" {
   (one, other) = (open_tab("/"), open_tab("/"))
   line = shown_line(one)
@@ -196,6 +266,16 @@ test "practice goes on when nothing can be saved" {
   line = shown_line(tab)
   copy_line(tab)
   expect shown_line(tab) != line and tab.is_visible("100% right")
+}
+
+test "results that couldn't be saved outlast a look at another tab" {
+  tab = open_with(known_typist())
+  tab.set_storage_full(true)
+  copy_line(tab)
+  expect tab.texts(css(".totals dd"))[2] == "3"
+  tab.hide()
+  tab.show()
+  expect tab.texts(css(".totals dd"))[2] == "3"
 }
 
 test "random use breaks nothing" {

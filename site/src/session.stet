@@ -8,7 +8,9 @@ import ./rules/profile { Profile }
 import ./rules/review { Review }
 
 live saved = storage.slot("profile", Profile {}, on.outside_change: follow_other_tab())
-pub live typist = @saved.value
+
+// This is `@saved.value`, in a form that a proof can follow.
+pub live typist = @saved.found else Profile {}
 pub live words = @typist.lesson.words()
 
 pub var pinned: Pair? = none
@@ -16,6 +18,10 @@ pub var line = compose_line()
 pub var typing = Attempt(@line.text)
 pub live copy_text = @typing.typed().utf8_lossy()
 pub var last_review: Review? = none
+
+// The functions below prove this as they change the line or the profile. Here the tests check it
+// after every event, which covers any that's added later.
+tested claim @typing.line == @line.text and @line.text.bytes.all(key => @typist.lesson.has(key))
 
 // The example goes at the first key, and doesn't come back if that's erased.
 var has_typed = false
@@ -25,16 +31,23 @@ pub type Notice = too_early | not_typed | too_different | new_keys(Lesson)
 pub var notice: Notice? = none
 
 fn compose_line() -> Line {
+  claim result.lesson == @typist.lesson
+
   composer.compose(@typist.lesson, @typist.standings(), @pinned, Random.below(1 << 30))
 }
 
 pub fn next_line() {
+  claim @line.lesson == @typist.lesson and @typing.line == @line.text
+
   @line = compose_line()
   if @pinned is some(pair) and not @line.focus.has(pair) { @pinned = none }
   start_over()
 }
 
 pub fn start_over() {
+  claim @typing.line == @line.text and @typing.history.is_empty()
+  claim @line == old @line and @saved.found == old @saved.found
+
   @typing = Attempt(@line.text)
   @notice = none
 }
@@ -78,11 +91,17 @@ pub fn finish() {
 
   finished = review.of(@typing)
   lesson_before = @line.lesson
+  save_and_go_on(finished)
+  if not finished.is_useful() { @notice = :too_different }
+  if Int(@line.lesson) > Int(lesson_before) { @notice = :new_keys(@line.lesson) }
+  @last_review = finished
+}
+
+fn save_and_go_on(finished: Review) {
+  claim @line.lesson == @typist.lesson
+
   @saved.change(it => it.learn(finished))
   next_line()
-  if not finished.is_useful() { @notice = :too_different }
-  if @line.lesson != lesson_before { @notice = :new_keys(@line.lesson) }
-  @last_review = finished
 }
 
 pub fn look_away() { @typing.interrupt() }
@@ -95,6 +114,8 @@ task notice_leaving {
 }
 
 pub fn choose_lesson(chosen: Lesson) {
+  claim @line.lesson == @typist.lesson
+
   @saved.change(it => it.begin(chosen))
   next_line()
 }
@@ -106,6 +127,8 @@ pub fn toggle_pin(pair: Pair) {
 }
 
 pub fn forget() {
+  claim @line.lesson == @typist.lesson
+
   @saved.set(Profile {})
   @pinned = none
   @last_review = none
@@ -115,5 +138,15 @@ pub fn forget() {
 
 // If another tab takes keys away, this one's line may have some of them.
 fn follow_other_tab() {
+  claim every key in @line.text.bytes { @typist.lesson.has(key) }
+
   if Int(@typist.lesson) < Int(@line.lesson) { next_line() }
+}
+
+// A hidden tab may be frozen, and then it doesn't hear what the others save.
+task catch_up {
+  loop {
+    await Window.wait_for(["visibilitychange"])
+    @saved.read_again()
+  }
 }
