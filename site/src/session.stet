@@ -2,6 +2,7 @@
 import storage
 import ./rules/attempt { Attempt }
 import ./rules/composer { Line }
+import ./rules/events { Event }
 import ./rules/lesson { Lesson }
 import ./rules/pairs { Pair }
 import ./rules/profile { Profile }
@@ -77,6 +78,10 @@ pub fn clear_refusal() {
 }
 
 fn press(key: u8, now_ms: Size) {
+  claim if not old @typing.is_ended_by(key) {
+    @typing.history == old @typing.history + [Event.key(key, now_ms)]
+  }
+
   if @typing.is_ended_by(key) { return finish() }
   @typing.press(key, now_ms)
   @has_typed = true
@@ -104,7 +109,11 @@ fn save_and_go_on(finished: Review) {
   next_line()
 }
 
-pub fn look_away() { @typing.interrupt() }
+pub fn look_away() {
+  claim @typing.history == old @typing.history + [Event.interruption]
+
+  @typing.interrupt()
+}
 
 task notice_leaving {
   loop {

@@ -71,14 +71,16 @@ pub data Standing {
   worst_lag: Int,
 }
 
+spec fn is_mostly_slow(gaps: [Gap], usual_gap: Gap?) -> Bool {
+  usual_gap is some(usual)
+    and gaps.size >= 3
+    and 2 * gaps.count(gap => 4 * gap >= 5 * usual) > gaps.size
+}
+
 pub fn Record.standing(self, usual_gap: Gap?) -> Standing {
   // A hesitation that's too short to be a pause can't make a pair slow either. Most tries have to
   // be.
-  claim if result.pace == :slow {
-    usual_gap is some(usual)
-      and @gaps.size >= 3
-      and 2 * @gaps.count(gap => 4 * gap >= 5 * usual) > @gaps.size
-  }
+  claim if result.pace == :slow { is_mostly_slow(@gaps, usual_gap) }
 
   var standing = Standing {
     pair: @pair,
@@ -115,6 +117,15 @@ pub fn Standing.weakness(self) -> Int {
 
 // Every pair's standing, with the weakest first.
 pub fn standings(records: [Record]) -> List<Standing> {
+  // A pair is only listed as slow on the strength of its own saved times.
+  claim every it in result {
+    if it.is_slow() {
+      any record in records {
+        record.pair == it.pair and is_mostly_slow(record.gaps, usual_gap(records))
+      }
+    }
+  }
+
   usual = usual_gap(records)
   records.map(record => record.standing(usual)).sorted_by(it => (-it.weakness(), -it.lag))
 }
