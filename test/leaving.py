@@ -41,6 +41,11 @@ def leave_and_go_back(tab):
         tab.evaluate(f"window.dispatchEvent(new PageTransitionEvent('{name}', {{ persisted: true }}))")
 
 
+# A phone's keyboard can do this with no key or click. It counts as looking away.
+def move_cursor(tab):
+    tab.evaluate("typing.setSelectionRange(0, 0)")
+
+
 # Here the events are Chromium's own.
 def visit_another_tab(tab):
     tab.call("Emulation.setFocusEmulationEnabled", enabled=False)
@@ -51,7 +56,7 @@ def visit_another_tab(tab):
     tab.expect("[document.visibilityState, document.hasFocus()]", ["visible", True])
 
 
-for leave in [stay, blur_window, hide_tab, leave_and_go_back, visit_another_tab]:
+for leave in [stay, blur_window, hide_tab, leave_and_go_back, move_cursor, visit_another_tab]:
     with open_site() as tab:
         # The page's clock only moves when the script says, so the times are exact on any machine.
         tab.evaluate("var now = Math.ceil(performance.now()); performance.now = () => now")

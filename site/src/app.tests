@@ -57,8 +57,9 @@ test "neither a pause nor a moment away is recorded" {
   tab = open_tab("/")
   line = shown_line(tab)
   type_keys(tab, line.bytes[..1])
-  match each("pause", "other tab", "other control") {
+  match each("pause", "other tab", "shortcut", "other control") {
     "pause" => wait(2s)
+    "shortcut" => tab.press("ctrl+b")
     "other tab" => {
       tab.hide()
       wait(400ms)
@@ -95,6 +96,8 @@ test "a paste is turned down, a capital is forgiven, and Enter doesn't end a lin
   tab.press("enter")
   expect tab.value("Your copy") == "a?" and tab.has_text(css(".hint"), "more of the line")
   expect saved_profile(tab).lines_typed == 0
+  tab.press("s")
+  expect tab.has_text(css(".hint"), "after the last word")
 }
 
 test "nonsense isn't counted" {
@@ -143,6 +146,16 @@ test "keys that another tab takes away leave this tab's line" {
   expect not uses_only(shown_line(tab), "asdfghjklei ")
   open_tab("/").click("Fewer keys")
   expect uses_only(shown_line(tab), "asdfghjklei ")
+}
+
+test "keys that another tab adds wait for the next line, so the copy isn't lost" {
+  tab = open_tab("/")
+  line = shown_line(tab)
+  type_keys(tab, line.bytes[..9])
+  open_tab("/").click("Add them now")
+  expect shown_line(tab) == line and tab.value("Your copy") == line.first_bytes(9)
+  type_keys(tab, concat([line.bytes[9..], " "]))
+  expect tab.is_visible("New keys: R T")
 }
 
 test "a tab that slept while keys were taken away drops them when it wakes" {

@@ -61,6 +61,11 @@ test "a pinned pair is the whole focus, even if only one word has it" {
   expect focus_of(line) == ["gz"] and words_with(line, "zigzag") >= 5
 }
 
+test "every fourth word leaves the focus, to explore" {
+  line = compose(lesson.last, [], typing.pair("br"), each(0..5))
+  for at, word in line.text.words().list() { expect word.contains("br") == (at % 4 != 3) }
+}
+
 test "a suspect is checked even when there are weak pairs to spare" {
   weak = ["br", "ce", "um", "ol"].map(letters => standing(letters, :slow))
   line = compose(lesson.last, weak + [standing("ly", :suspect)], none, each(0..10))

@@ -9,6 +9,15 @@ test "a lesson has its own keys and the earlier ones" {
   expect first.next() == Lesson.rt and last.next() is none
 }
 
+test "each lesson brings just the keys that are due" {
+  added = Lesson.all[1..].map(it => {
+    earlier = Lesson.all[Int(it) - 1]
+    alphabet.bytes.filter(key => it.has(key) and not earlier.has(key)).utf8_lossy()
+  })
+
+  expect added == ["rt", "no", "cu", "mw", "py", "bv", "qxz"]
+}
+
 test "every lesson has plenty of words, and some for each new key" {
   lesson = Lesson.all[each(0..8)]
   words = lesson.words()

@@ -60,6 +60,22 @@ test "one skipped letter is one mistake, wherever the typist backs up to" {
   }
 }
 
+test "a skip that's mended is one mistake, even if it was made twice" {
+  line = "a hill is red"
+  skipped = each(2..12)
+  keys = line.bytes[..skipped].utf8_lossy() + line.bytes[skipped + 1..].utf8_lossy()
+
+  // In a double letter, a skip only shows at the second key after it.
+  for noticed in min(skipped + 2, keys.size)..=keys.size {
+    false_start = keys.bytes[skipped..noticed].utf8_lossy() + "<".repeat(noticed - skipped)
+    for times in 1..=2 {
+      mended =
+        line.first_bytes(skipped) + false_start.repeat(times) + line.bytes[skipped..].utf8_lossy()
+      expect of(attempt_at(line, mended)).mistakes().size == 1
+    }
+  }
+}
+
 // The line, with each erased mistake after the letter that it's shown at.
 fn marked(keys: Str) -> Text {
   review = reviewed(keys)
