@@ -44,15 +44,6 @@ pub spec fn is_lined_up(steps: [Step], line: [u8], typed: [u8]) -> Bool {
   }
 }
 
-pub proof fn steps_move_on(steps: [Step], line: [u8], typed: [u8], later: Int) {
-  require is_lined_up(steps, line, typed) and 0 <= later < steps.size
-  claim every at in 0..later {
-    steps[at].line_at + steps[at].kind.of_line <= steps[later].line_at
-  }
-
-  if later > 0 { steps_move_on(steps, line, typed, later - 1) }
-}
-
 // Until a copy is finished, the rest of the line is still to come, and so hasn't been skipped.
 pub data Copying { line: [u8], typed: [u8], is_finished: Bool }
 

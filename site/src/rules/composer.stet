@@ -42,6 +42,7 @@ pub fn compose(taught: Lesson, standings: [Standing], pinned: Pair?, seed: Int) 
   tried = Set.of(standings.map(it => it.pair))
   var text = "", used = List<Int>()
   while text.size < least_size {
+    // Each word keeps what a Line claims.
     invariant every key in text.bytes { taught.has(key) }
     invariant text.is_empty() or attempt.has_two_letters_at_each_end(text.bytes)
 

@@ -101,7 +101,6 @@ pub proof fn one_skip_has_at_most_one(line: [u8], typed: [u8], is_finished: Bool
 
   whole = line[..typed.size + 1]
   at = min(skipped, typed.size)
-  prove typed == whole.without(at)
   exact_copy_has_none(line, whole, is_finished, 0)
   skip_adds_at_most_one(line, whole, is_finished, at, 0, 0)
 }

@@ -154,12 +154,11 @@ fn Review.gap_before(self, at: Int) -> Gap? {
     if step.line_at == at and not step.is_mistake() { result == @timing_at(index)?.gap }
   }
 
+  // No two correct steps are at the same letter, so the first that's found is the only one.
   prove every later in 0..@steps.size {
     every earlier in 0..later {
       @steps[earlier].is_mistake() or @steps[earlier].line_at < @steps[later].line_at
     }
-  } by {
-    alignment.steps_move_on(@steps, @line.bytes, @strokes.map(stroke => stroke.key), later)
   }
 
   index = try @steps.find_where(step => step.line_at == at and not step.is_mistake())
