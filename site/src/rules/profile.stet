@@ -58,7 +58,7 @@ pub fn Profile.learn(edit self, line: Review) {
   // as they were.
   claim gains_only_real_times(old @records, @records, line)
 
-  // Each of the line's times is added to its pair's, once and in order, and the last nine are kept.
+  // Each try's time is added to its pair's, once and in order, and the last nine are kept.
   claim if line.is_useful() { adds_each_time(old @records, @records, line.tries()) }
 
   // The score that's saved is this line's, unless that's under 60%, and then nothing changes.
