@@ -76,6 +76,15 @@ test "a skip that's mended is one mistake, even if it was made twice" {
   }
 }
 
+test "a letter that's skipped again is one mistake, even if an earlier skip was mended" {
+  expect reviewed("te fild<<<<<<he fild").mistakes().map(it => it.line_at).sorted() == [1, 6]
+}
+
+test "two skips in a word are two mistakes, even if the letter after them is typed again" {
+  mistakes = of(attempt_at("a seed is", "a ed<d is")).mistakes()
+  expect mistakes.map(it => it.kind) == [:skipped, :skipped]
+}
+
 // The line, with each erased mistake after the letter that it's shown at.
 fn marked(keys: Str) -> Text {
   review = reviewed(keys)
