@@ -1,4 +1,4 @@
-import ./typing { attempt_at }
+import ./typing { Slip, attempt_at, with_slip }
 
 fn reviewed(keys: Str) -> Review { of(attempt_at("the field", keys)) }
 
@@ -83,6 +83,47 @@ test "a letter that's skipped again is one mistake, even if an earlier skip was 
 test "two skips in a word are two mistakes, even if the letter after them is typed again" {
   mistakes = of(attempt_at("a seed is", "a ed<d is")).mistakes()
   expect mistakes.map(it => it.kind) == [:skipped, :skipped]
+}
+
+test "erasing keys and typing the same ones again changes no mistake, however close they are" {
+  set_time_limit(120s)
+  line = "a seed is"
+  once = with_slip(line.bytes, Slip.all[each(0..5)], each(2..5))
+  for slip in Slip.all {
+    for at in 2..6 {
+      keys = with_slip(once, slip, at)
+      expected = of(attempt_at(line, keys.utf8_lossy())).mistakes()
+      for noticed in 3..=keys.size {
+        for kept in 2..noticed {
+          retyped = concat([keys[..noticed], "<".repeat(noticed - kept), keys[kept..]])
+          expect of(attempt_at(line, retyped.utf8_lossy())).mistakes() == expected
+        }
+      }
+    }
+  }
+}
+
+// For each go at a line, which of three slips it has.
+type Goes = List<[Bool; 3]> where 1 <= it.size <= 4
+
+test "a slip counts once, whichever goes at the line it was made in" (
+  slips: [Slip; 3],
+  goes: Goes,
+) {
+  line = "the quick brown fox jumps"
+  var keys = "", copy_size = 0
+  for has_slip in goes {
+    var typed: List<u8> = line.bytes
+    for n in reverse 0..3 {
+      if has_slip[n] { typed = with_slip(typed, slips[n], 1 + 9 * n) }
+    }
+
+    keys.add("<".repeat(copy_size) + typed.utf8_lossy())
+    copy_size = typed.size
+  }
+
+  made = [0, 1, 2].count(n => goes.any(has_slip => has_slip[n]))
+  expect of(attempt_at(line, keys)).mistakes().size == made
 }
 
 // The line, with each erased mistake after the letter that it's shown at.

@@ -24,3 +24,17 @@ pub fn attempt_at(line: Str, keys: Str) -> Attempt {
 }
 
 pub fn pair(letters: Str) -> Pair { Pair { from: letters[0], to: letters[1] } }
+
+pub type Slip = skip | double | swap | wrong | extra
+
+pub fn with_slip(take keys: List<u8>, slip: Slip, at: Int) -> List<u8> {
+  match slip {
+    :skip => _ = keys.remove(at)
+    :double => keys.insert(at, keys[at])
+    :swap => keys.swap(at, at + 1)
+    :wrong => keys[at] = '1'
+    :extra => keys.insert(at, '1')
+  }
+
+  keys
+}
