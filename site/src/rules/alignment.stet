@@ -25,6 +25,15 @@ pub fn Step.is_mistake(self) -> Bool { @kind != :correct }
 // How many of the line's letters these steps have covered.
 pub fn reach(steps: [Step]) -> Int { steps.sum(step => Int(step.kind.of_line)) }
 
+// Where a step is, in terms that hold from one go at the line to the next: the letter that was due,
+// and how many keys had already been added in front of it.
+pub data Spot { line_at: Size, keys_added: Int }
+
+pub fn Step.spot(self, steps: [Step]) -> Spot {
+  keys_added = steps.count(it => it.line_at == @line_at and it.typed_at < @typed_at)
+  Spot { line_at: @line_at, keys_added }
+}
+
 // Whether each step starts where the one before it ended, and a correct one has the right key.
 pub spec fn is_lined_up(steps: [Step], line: [u8], typed: [u8]) -> Bool {
   every at, step in steps {

@@ -1,5 +1,5 @@
 // One line while it's being typed.
-import ./alignment { Copying, Step }
+import ./alignment { Copying, Spot, Step }
 import ./distance
 import ./events { Event }
 import ./stopwatch { Gap, Stopwatch }
@@ -19,6 +19,9 @@ pub spec fn has_real_times(strokes: [Stroke], history: [Event]) -> Bool {
   }
 }
 
+// A mistake, and the copy as far as the key that showed it.
+pub data Erased { step: Step, spot: Spot, typed: List<u8> }
+
 pub type Attempt {
   pub readonly line: Text,
   pub readonly strokes: List<Stroke> = [],
@@ -26,9 +29,9 @@ pub type Attempt {
   pub readonly presses: List<Gap?> = [],
   pub readonly stopwatch: Stopwatch = Stopwatch(),
   // The mistakes that were erased before the latest letter was typed.
-  erased_earlier: List<Step> = [],
+  erased_earlier: List<Erased> = [],
   // During a run of Backspaces, the mistakes that there were when it began.
-  before_erasing: List<Step>? = none,
+  before_erasing: List<Erased>? = none,
   pub readonly history: ProofOnly<List<Event>> = proof_only([]),
 }
   claim has_real_times(@strokes, @history)
@@ -84,7 +87,11 @@ pub fn Attempt.press(edit self, key: u8, now_ms: Size) {
   // A space before the first letter is left over from the last line.
   is_ignored = @is_full() or (key == ' ' and @strokes.is_empty())
   if not is_ignored {
-    @erased_earlier = @erased()
+    // A mistake that's typed again just as it was is back in the copy, and is counted there. The
+    // keys after it may yet show that it was of another kind, or at another letter.
+    typed = @typed() + [key]
+    @erased_earlier = @erased().filter(it => it.typed != typed)
+
     gap = @stopwatch.lap(now_ms)
     @presses.push(gap)
     came_from_backspace = @before_erasing.take() is not none
@@ -102,10 +109,19 @@ pub fn Attempt.erase_to(edit self, size: Size, now_ms: Size) {
   }
 
   if size >= @strokes.size { return }
-  if @before_erasing is none { @before_erasing = @steps().filter(step => step.is_mistake()) }
+  if @before_erasing is none { @before_erasing = @erasable_mistakes() }
   @presses.push(@stopwatch.lap(now_ms))
   @strokes.truncate(size)
   @history = proof_only(@history + [Event.erasure])
+}
+
+fn Attempt.erasable_mistakes(self) -> List<Erased> {
+  (steps, typed) = (@steps(), @typed())
+  steps.filter(step => step.is_mistake()).map(step => {
+    // A skip has no key of its own, and shows at the next.
+    end = step.typed_at + max(step.kind.of_typed, 1)
+    Erased { step, spot: step.spot(steps), typed: typed[..end] }
+  })
 }
 
 // The typist has left, however briefly.
@@ -120,9 +136,9 @@ pub fn Attempt.interrupt(edit self) {
 }
 
 // The mistakes that have been erased. They still count, since the fingers still made them.
-pub fn Attempt.erased(self) -> List<Step> {
+pub fn Attempt.erased(self) -> List<Erased> {
   mistakes = @before_erasing else return @erased_earlier
-  @erased_earlier + mistakes.filter(step => step.typed_at >= @strokes.size)
+  @erased_earlier + mistakes.filter(it => it.step.typed_at >= @strokes.size)
 }
 
 fn Attempt.is_full(self) -> Bool { @strokes.size >= @line.size + spare_keys }

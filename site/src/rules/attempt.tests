@@ -5,7 +5,7 @@ fn gaps(keys: Str) -> List<Int> {
 }
 
 fn erased(keys: Str) -> List<Text> {
-  attempt_at("the field", keys).erased().map(step => "{step.kind.name} at {step.line_at}")
+  attempt_at("the field", keys).erased().map(it => "{it.step.kind.name} at {it.step.line_at}")
 }
 
 test "each key is timed from the one before" { expect gaps("fi++eld") == [0, 100, 300, 100, 100] }

@@ -1,6 +1,6 @@
 // What a finished line says about the typist.
 import ./alignment { Step }
-import ./attempt { Attempt, Stroke }
+import ./attempt { Attempt, Erased, Stroke }
 import ./distance
 import ./events { Event }
 import ./pairs { Pair }
@@ -62,19 +62,16 @@ pub fn of(attempt: Attempt) -> Review {
 }
 
 // A mistake that's erased and then made again in the same place is still one mistake.
-fn without_repeats(erased: [Step], steps: [Step]) -> List<Step> {
+fn without_repeats(erased: [Erased], steps: [Step]) -> List<Step> {
+  var counted = steps.filter(step => step.is_mistake()).map(step => step.spot(steps))
   var kept = List<Step>()
   for mistake in erased {
-    if not is_among(mistake, steps) and not is_among(mistake, kept) { kept.push(mistake) }
+    if counted.has(mistake.spot) { continue }
+    counted.push(mistake.spot)
+    kept.push(mistake.step)
   }
 
   kept
-}
-
-fn is_among(mistake: Step, steps: [Step]) -> Bool {
-  steps.any(
-    it => it.is_mistake() and it.line_at == mistake.line_at and it.typed_at == mistake.typed_at
-  )
 }
 
 // A word is five keys. Corrections take time as they really did, and a pause takes an average gap.
