@@ -4,6 +4,7 @@ import test_tabs { css, open_blank_tab, open_tab, role, wait }
 import ./at_the_page { copy_line, known_typist, open_with, saved_profile, shown_line, type_keys }
 import ./rules/lesson { Lesson }
 import ./rules/profile { Profile }
+import ./rules/typing { one_key_over }
 
 with test_tabs
 
@@ -110,6 +111,14 @@ test "nonsense isn't counted" {
   type_keys(tab, if each(true, false) { wrong_words } else { held_key })
   tab.press("space")
   expect tab.has_text(css(".hint"), "too far from the line") and saved_profile(tab).lines_typed == 0
+}
+
+test "a line typed with the hands one key over ends at its last word, and the hint says why" {
+  tab = open_tab("/")
+  type_keys(tab, one_key_over(shown_line(tab), [:left, :right]))
+  tab.press(each("space", "enter"))
+  expect tab.has_text(css(".hint"), "Are your hands on F and J?")
+  expect tab.value("Your copy") == "" and saved_profile(tab).lines_typed == 0
 }
 
 test "typing goes to the field from elsewhere on the page" {

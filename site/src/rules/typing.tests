@@ -1,4 +1,5 @@
 import ./attempt { Attempt }
+import ./keyboard { Hand }
 import ./pairs { Pair }
 
 // Types a key every 100 ms. In `keys`, < is Backspace, + waits 100 ms more, _ waits 5 seconds, and
@@ -37,4 +38,12 @@ pub fn with_slip(take keys: List<u8>, slip: Slip, at: Int) -> List<u8> {
   }
 
   keys
+}
+
+// What comes out if these hands are resting one key to the right.
+pub fn one_key_over(keys: [u8], hands: [Hand]) -> List<u8> {
+  keys.map(key => {
+    place = keyboard.place_of(key) else return key
+    if hands.has(place.finger().hand) { place.row.keys[place.column + 1] } else { key }
+  })
 }
