@@ -1,4 +1,8 @@
-import ./typing { attempt_at }
+import sim { Sim }
+import ./composer
+import ./keyboard { Hand }
+import ./lesson { Lesson }
+import ./typing { Slip, attempt_at, one_key_over, with_slip }
 
 fn gaps(keys: Str) -> List<Int> {
   attempt_at("field", keys).strokes.map(stroke => stroke.gap else 0)
@@ -40,6 +44,48 @@ test "the end of the line is found by alignment" {
     .is_at_end()
   expect not attempt_at("the field", each("", "the", "tthhee fi")).is_at_end()
   expect not attempt_at("he is", "hei").is_at_end()
+}
+
+// How many keys there were before the one that ended the line.
+fn end_of(line: Str, keys: [u8]) -> Int? {
+  var attempt = Attempt(line)
+  for at, key in concat([keys, " "]) {
+    if attempt.is_ended_by(key) { return at }
+    attempt.press(key, 0)
+  }
+
+  none
+}
+
+test "a line ends after its last word, wherever a hand strays" (taught: Lesson, seed: u8) {
+  set_time_limit(120s)
+  line = composer.compose(taught, [], none, seed).text
+  hands: List<Hand> = if Sim.below(2) == 0 { Hand.all } else { [Hand.all[Sim.below(2)]] }
+  from = Sim.below(line.size)
+  keys = concat([line.bytes[..from], one_key_over(line.bytes[from..], hands)])
+  expect end_of(line, keys) == keys.size
+
+  // So it does with a slip inside a word as well.
+  at = Sim.below(line.size - 1)
+  if not keys[at..at + 2].has(' ') {
+    slipped = with_slip(keys, Slip.all[Sim.below(5)], at)
+    expect end_of(line, slipped) == slipped.size
+  }
+}
+
+test "no one slip moves the end of the line" {
+  line = each("he sees a field", "he fled aside if", "add less less", "she is ill")
+  for slip in Slip.all {
+    for at in 0..line.size - if slip == :swap { 1 } else { 0 } {
+      keys = with_slip(line.bytes, slip, at)
+      expect end_of(line, keys) == keys.size
+    }
+  }
+}
+
+test "an extra space doesn't end the line a word early" {
+  keys = each("he fled asid e if", "hhe fled aside  if", "he fl ed assidde if")
+  expect end_of("he fled aside if", keys) == keys.size
 }
 
 test "a leading space is ignored, and a held key stops filling the line" {
