@@ -176,7 +176,18 @@ pub fn Attempt.is_at_end(self) -> Bool {
     distance.one_skip_has_at_most_one(line, typed, false, skipped)
   }
 
-  @is_full() or alignment.reach(Copying { line, typed, is_finished: false }.align()) == line.size
+  @is_full()
+    or has_every_word(typed, line)
+    or alignment.reach(Copying { line, typed, is_finished: false }.align()) == line.size
+}
+
+// Whether the copy's words are as long as the line's, give or take one key in all. With a hand on
+// the wrong keys, letters match by chance and the alignment loses its place, but this still shows.
+fn has_every_word(typed: [u8], line: [u8]) -> Bool {
+  if (typed.size - line.size).abs() > 1 { return false }
+  (got, due) = (typed.split(' ').list(), line.split(' ').list())
+  if got.size != due.size { return false }
+  List.filled_by(due.size, at => got[at].size - due[at].size).count(it => it != 0) <= 1
 }
 
 pub fn Attempt.is_ended_by(self, key: u8) -> Bool { key == ' ' and @is_at_end() }
