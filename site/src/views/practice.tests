@@ -89,6 +89,18 @@ test "a pair that cursor keys split gains no time" {
   expect gaps.all(gap => gap == 100) and gaps.size == records.sum(it => it.tries.size) - 1
 }
 
+test "a pair that Enter splits gains no time" {
+  tab = open_tab("/")
+  line = shown_line(tab).bytes
+  type_keys(tab, line[..1])
+  tab.press("enter")
+  wait(600ms)
+  finish_with(tab, line[1..])
+  records = saved_profile(tab).records
+  gaps = records.flat_map(it => it.gaps)
+  expect gaps.max() == 100 and gaps.size == records.sum(it => it.tries.size) - 1
+}
+
 test "a paste changes nothing, and the hint says why until the next key" {
   set_time_limit(120s)
   (tab, line) = begin_line()
