@@ -263,3 +263,41 @@ test "no detour changes the copy, makes a mistake or is timed" {
   times = saved_profile(tab).records.flat_map(it => it.gaps.map(gap => "{it.pair.letters()} {gap}"))
   expect accuracies(tab) == [100] and times.sorted() == expected.sorted()
 }
+
+// These are all that a test can press, but for those that erase or move the focus.
+const keys_that_type_nothing = """
+  enter insert delete contextmenu control alt meta left right up down home end pageup pagedown
+  f1 f2 f3 f4 f5 f6 f7 f8 f9 f10 f11 f12
+  """
+
+test "nothing that a hand does between two letters is timed, unless it's to hold Shift" {
+  set_time_limit(120s)
+  tab = open_tab("/")
+  line = shown_line(tab).bytes
+  var asides: List<Text> = ["shift", "wheel", "touch"]
+  for key in keys_that_type_nothing.words() { asides.push(key) }
+
+  var expected = List<Text>()
+  for at, key in line {
+    if at > 0 and line[at - 1] != ' ' and key != ' ' {
+      aside = asides.pop()
+      match aside {
+        none => {}
+        some("wheel") => tab.scroll_by(css("h1"), 0.0, 10.0)
+        some("touch") => {
+          tab.finger_down(css("h1"), 5.0, 5.0)
+          tab.cancel_touch()  // A browser does this when the finger begins to scroll.
+        }
+        some(other) => tab.press(other)
+      }
+
+      if aside is none | some("shift") { expected.push(line[at - 1..at + 1].utf8_lossy()) }
+    }
+
+    type_keys(tab, [key])
+  }
+
+  tab.press("space")
+  timed = saved_profile(tab).records.flat_map(it => it.gaps.map(_ => it.pair.letters()))
+  expect asides.is_empty() and accuracies(tab) == [100] and timed.sorted() == expected.sorted()
+}
