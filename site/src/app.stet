@@ -63,6 +63,5 @@ action forget() {
 
 // A typist doesn't look to see where the focus is, so a letter from anywhere goes to the field.
 fn is_stray_letter(event: KeyEvent) -> Bool {
-  is_shortcut = event.ctrl or event.meta or event.alt
-  event.key.size == 1 and event.key != " " and not is_shortcut and not event.in_text_field
+  practice.is_character(event) and event.key != " " and not event.in_text_field
 }

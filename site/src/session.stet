@@ -117,7 +117,7 @@ pub fn look_away() {
 
 task notice_leaving {
   loop {
-    await Window.wait_for(["blur", "visibilitychange", "pagehide"])
+    await Window.wait_for(["blur", "visibilitychange", "pagehide", "pointerdown", "wheel"])
     look_away()
   }
 }

@@ -44,11 +44,10 @@ pub view Practice() {
       on.drop.prevent={session.refuse_edit()}
       on.keydown={
         session.clear_refusal()
-        if is_cursor_key_or_shortcut(event) { session.look_away() }
+        if not is_typing(event) { session.look_away() }
       }
       on.keydown.enter={session.finish()}
       on.keydown.escape={session.start_over()}
-      on.pointerdown={session.look_away()}
       on.blur={session.look_away()}
     />
     <footer>
@@ -78,10 +77,14 @@ fn prepare_edit(event: TextEvent) {
 
 fn put_cursor_at_end() { Window.place_caret("typing", session.copy_text) }
 
-fn is_cursor_key_or_shortcut(event: KeyEvent) -> Bool {
-  event.key.starts_with("Arrow")
-    or event.key is "Home" | "End" | "PageUp" | "PageDown" | "Delete"
-    or (event.key.size == 1 and (event.ctrl or event.meta))
+// Any other key takes a hand off the line. A phone's keyboard and an input method don't say which
+// letter was pressed, and call it Unidentified or Process.
+fn is_typing(event: KeyEvent) -> Bool {
+  is_character(event) or event.key is "Backspace" | "Shift" | "Unidentified" | "Process"
+}
+
+pub fn is_character(event: KeyEvent) -> Bool {
+  event.key.size == 1 and not (event.ctrl or event.meta or event.alt)
 }
 
 view Focus() {
