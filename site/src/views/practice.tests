@@ -41,6 +41,17 @@ test "typing goes on after a click on the copy's first word" {
   expect accuracies(tab) == [100]
 }
 
+test "a space isn't lost after a click on the title" {
+  set_time_limit(120s)
+  tab = open_in_chromium()
+  line = shown_line(tab).bytes
+  first_word = line.cut(' ').0
+  type_keys(tab, first_word)
+  tab.click(css("h1"))
+  finish_with(tab, line[first_word.size..])
+  expect accuracies(tab) == [100]
+}
+
 test "typing goes on after a key that moves the cursor or selects" {
   set_time_limit(120s)
   (tab, line) = begin_line()
