@@ -52,6 +52,33 @@ test "a space isn't lost after a click on the title" {
   expect accuracies(tab) == [100]
 }
 
+test "after a click on any part of the page that isn't a control, each key reaches the copy" {
+  set_time_limit(120s)
+  tab = open_in_chromium()
+  type_keys(tab, "s")
+  for part in ["h1", ".totals", ".hint", "figure", ".by-row h3", ".page-end p"] {
+    for (key, expected) in [
+      ("space", "s "), ("h", "s h"), ("backspace", "s "), ("backspace", "s"),
+    ] {
+      tab.click(css(part))
+      tab.press(key)
+      expect tab.value(field) == expected
+    }
+  }
+}
+
+test "Space still presses a button, and is left to scroll the page until a line is begun" {
+  set_time_limit(120s)
+  tab = open_in_chromium()
+  line = shown_line(tab)
+  tab.click(css("h1"))
+  tab.press("space")
+  expect not tab.is_focused(field)
+  type_keys(tab, "s")
+  tab.press_in("Another line", "space")
+  expect shown_line(tab) != line and tab.value(field) == ""
+}
+
 test "typing goes on after a key that moves the cursor or selects" {
   set_time_limit(120s)
   (tab, line) = begin_line()
