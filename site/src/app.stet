@@ -18,7 +18,7 @@ claim never uses Storage.set except [session.save_and_go_on, session.choose_less
 view Page() {
   live shown = if session.is_newcomer { example.typist } else { session.typist }
 
-  <main on.keydown={if is_stray_letter(event) { practice.focus_field() }}>
+  <main on.keydown={practice.catch_stray_key(event)}>
     <header class="masthead">
       <hgroup>
         <h1>"Typing the " <em>"Slow Pairs"</em></h1>
@@ -59,9 +59,4 @@ action forget() {
   ) {
     session.forget()
   }
-}
-
-// A typist doesn't look to see where the focus is, so a letter from anywhere goes to the field.
-fn is_stray_letter(event: KeyEvent) -> Bool {
-  practice.is_character(event) and event.key != " " and not event.in_text_field
 }

@@ -7,6 +7,20 @@ import ../session
 
 pub fn focus_field() { Window.focus("typing") }
 
+// A typist doesn't look to see where the focus is, so his keys go to the field from anywhere. Space
+// has other uses, so it's only taken partway through a line, and never from a control.
+pub fn catch_stray_key(event: KeyEvent) {
+  if event.in_text_field { return }
+  is_partway = not session.copy_text.is_empty()
+  is_for_field = match event.key {
+    " " => is_partway and event.target_is_self
+    "Backspace" => is_partway
+    else => is_character(event)
+  }
+
+  if is_for_field { focus_field() }
+}
+
 pub view Practice() {
   <section class="practice" aria-label="Practice">
     <header>
@@ -83,7 +97,7 @@ fn is_typing(event: KeyEvent) -> Bool {
   is_character(event) or event.key is "Backspace" | "Shift" | "Unidentified" | "Process"
 }
 
-pub fn is_character(event: KeyEvent) -> Bool {
+fn is_character(event: KeyEvent) -> Bool {
   event.key.size == 1 and not (event.ctrl or event.meta or event.alt)
 }
 

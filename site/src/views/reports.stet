@@ -4,6 +4,7 @@ import ../rules/profile { Profile }
 import ../session
 import ./habits { Habits }
 import ./pair_table { PairTable }
+import ./practice
 import ./progress { Progress }
 
 table Report | title: Str {
@@ -25,7 +26,8 @@ pub view Reports(typist: Profile) {
     >
       view label(report) { {report.title} }
     </tabs.Tabs>
-    <tabs.Panel id="reports">
+    // A click on a report gives this the focus, though it isn't a control.
+    <tabs.Panel id="reports" on.keydown={practice.catch_stray_key(event)}>
       if session.is_newcomer {
         <p class="example badge warning">"These are an invented typist's results"</p>
       }
