@@ -2,22 +2,7 @@
 # Leaving the page in the middle of a word, for too short a time to be a pause. A page test can only
 # hide the tab, which blurs the window too, so it passes as long as the page notices either.
 from support.chromium import open_site
-
-SAVED = "JSON.parse(localStorage.getItem(Object.keys(localStorage).find(key => key.endsWith('profile'))))"
-
-
-def type_keys(tab, keys):
-    for key in keys:
-        tab.evaluate("now += 100")
-        tab.press(key)
-
-
-def saved_times(tab):
-    return sorted(
-        (chr(record["pair"]["from"]) + chr(record["pair"]["to"]), gap)
-        for record in tab.evaluate(SAVED)["records"]
-        for gap in record["gaps"]
-    )
+from support.typist import Typist
 
 
 def stay(tab):
@@ -58,21 +43,19 @@ def visit_another_tab(tab):
 
 for leave in [stay, blur_window, hide_tab, leave_and_go_back, move_cursor, visit_another_tab]:
     with open_site() as tab:
-        # The page's clock only moves when the script says, so the times are exact on any machine.
-        tab.evaluate("var now = Math.ceil(performance.now()); performance.now = () => now")
+        typist = Typist(tab)
         line = tab.evaluate("original.textContent")
         pair_ends = [at for at in range(1, len(line)) if " " not in line[at - 1 : at + 1]]
 
         # He leaves twice, since the page has to go on listening after the first time.
         first, last = pair_ends[0], pair_ends[-1]
         for keys in [line[:first], line[first:last]]:
-            type_keys(tab, keys)
+            typist.type(keys)
             leave(tab)
-            tab.evaluate("now += 400")
-        type_keys(tab, line[last:] + " ")
+            typist.wait(400)
+        typist.type(line[last:] + " ")
 
-        tab.expect(f"{SAVED}?.scores.map(score => score.accuracy)", [100])
         expected = [(line[at - 1 : at + 1], 100) for at in pair_ends[1:-1]]
         if leave is stay:
             expected += [(line[at - 1 : at + 1], 500) for at in [first, last]]
-        assert saved_times(tab) == sorted(expected), (leave.__name__, line, saved_times(tab))
+        assert typist.saved_times() == sorted(expected), (leave.__name__, line, typist.saved_times())

@@ -45,10 +45,10 @@ class Tab:
     def expect(self, code, expected):
         assert self.wait_until(lambda: self.evaluate(code) == expected), (self.evaluate(code), expected)
 
-    def press(self, key, held=0):
+    def press(self, key, held=0, **more):
         event = dict(key=key, modifiers=held, windowsVirtualKeyCode=KEY_CODES.get(key) or ord(key.upper()))
         text = key if len(key) == 1 and not held & CTRL else ""
-        self.call("Input.dispatchKeyEvent", type="keyDown", text=text, **event)
+        self.call("Input.dispatchKeyEvent", type="keyDown", text=text, **event, **more)
         self.call("Input.dispatchKeyEvent", type="keyUp", **event)
 
     def mouse(self, kind, x, y):
