@@ -53,10 +53,16 @@ pub fn start_over() {
   @notice = none
 }
 
+// When the key that's about to type a letter went down. A busy page only gets to it later.
+var key_down_ms: Size? = none
+
+pub fn note_key_down(at_ms: Size?) { @key_down_ms = at_ms }
+
 // Takes the field's text after an edit at its end. Only one key or an erasure is typing, so a word
 // that comes all at once is refused. Caps Lock is forgiven, since the fingers move in the same way.
 pub fn follow_field(text: Str) {
-  now_ms = Clock.monotonic_micros() / 1000
+  // A phone's keyboard may send a letter with no key. Both times count from the page's start.
+  now_ms = @key_down_ms.take() else (Clock.monotonic_micros() / 1000)
   (typed, field) = (@copy_text, text.lower_ascii())
   clear_refusal()
   if typed.starts_with(field) {

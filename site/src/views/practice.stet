@@ -57,6 +57,7 @@ pub view Practice() {
       on.cut.prevent={session.refuse_edit()}
       on.drop.prevent={session.refuse_edit()}
       on.keydown={
+        session.note_key_down(time_of_character(event))
         session.clear_refusal()
         if not is_typing(event) { session.look_away() }
       }
@@ -99,6 +100,10 @@ fn is_typing(event: KeyEvent) -> Bool {
 
 fn is_character(event: KeyEvent) -> Bool {
   event.key.size == 1 and not (event.ctrl or event.meta or event.alt)
+}
+
+fn time_of_character(event: KeyEvent) -> Size? {
+  if is_character(event) { Size.of(try event.time_stamp.round().to_int()) } else { none }
 }
 
 view Focus() {
