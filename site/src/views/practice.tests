@@ -139,6 +139,13 @@ test "a pair that Enter splits gains no time" {
   expect gaps.max() == 100 and gaps.size == records.sum(it => it.tries.size) - 1
 }
 
+test "an extra key before the first letter is marked at that letter" {
+  tab = open_tab("/")
+  type_keys(tab, concat(["1", shown_line(tab).bytes[..9]]))
+  expect tab.count(css("#original .missed")) == 1
+  expect tab.count(css("#original .missed:first-child")) == 1
+}
+
 test "a paste changes nothing, and the hint says why until the next key" {
   set_time_limit(120s)
   (tab, line) = begin_line()
