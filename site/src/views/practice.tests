@@ -1,6 +1,7 @@
 import random
 import test_tabs { BrowserTab, css, open_tab, wait }
 import ../at_the_page { saved_profile, shown_line, type_keys }
+import ../rules/typing { Slip, with_slip }
 
 with test_tabs
 
@@ -144,6 +145,20 @@ test "an extra key before the first letter is marked at that letter" {
   type_keys(tab, concat(["1", shown_line(tab).bytes[..9]]))
   expect tab.count(css("#original .missed")) == 1
   expect tab.count(css("#original .missed:first-child")) == 1
+}
+
+test "each kind of slip is marked in the line, wherever it comes" {
+  set_time_limit(120s)
+  tab = open_tab("/")
+  start = shown_line(tab).bytes[..9]
+  slip = Slip.all[each(0..5)]
+  for at in 0..6 {
+    keys = with_slip(start, slip, at)
+    if keys == start { continue }  // It's a swap of a double letter.
+    tab.press("escape")
+    type_keys(tab, keys)
+    expect tab.count(css("#original .missed")) == if slip == :swap { 2 } else { 1 }
+  }
 }
 
 test "a paste changes nothing, and the hint says why until the next key" {
