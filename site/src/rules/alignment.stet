@@ -22,6 +22,12 @@ pub data Step { kind: Kind, line_at: Size, typed_at: Size }
 
 pub fn Step.is_mistake(self) -> Bool { @kind != :correct }
 
+// Where in the line a mistake is shown. A key that was added has no letter of its own, so it goes
+// with the one before it, or with the first if it came before them all.
+pub fn Step.shown_at(self) -> Int {
+  if @kind.of_line == 0 { max(@line_at - 1, 0) } else { @line_at }
+}
+
 // How many of the line's letters these steps have covered.
 pub fn reach(steps: [Step]) -> Int { steps.sum(step => Int(step.kind.of_line)) }
 

@@ -85,13 +85,9 @@ fn words_a_minute(attempt: Attempt) -> Int? {
 
 pub fn Review.mistakes(self) -> List<Step> { @steps.filter(step => step.is_mistake()) + @erased }
 
-// The mistakes that were erased at this step's letters. A key that was added has no letter of its
-// own, so it goes with the one before it, or with the first if it came before them all.
+// The mistakes that were erased at this step's letters.
 pub fn Review.erased_at(self, step: Step) -> List<Step> {
-  @erased.filter(mistake => {
-    at = if mistake.kind.of_line == 0 { max(mistake.line_at - 1, 0) } else { mistake.line_at }
-    step.line_at <= at < step.line_at + step.kind.of_line
-  })
+  @erased.filter(mistake => step.line_at <= mistake.shown_at() < step.line_at + step.kind.of_line)
 }
 
 // A percentage, rounded down so that only a clean line has 100.

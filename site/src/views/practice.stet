@@ -148,12 +148,8 @@ view Original() {
   </label>
 }
 
-// A letter that was added has no place in the original, so the one before it takes the mark.
 fn is_missed(steps: [Step], at: Int) -> Bool {
-  steps.any(step => {
-    end = step.line_at + step.kind.of_line
-    step.is_mistake() and min(step.line_at, end - 1) <= at < end
-  })
+  steps.any(step => step.is_mistake() and 0 <= at - step.shown_at() < max(step.kind.of_line, 1))
 }
 
 view Hint() {
