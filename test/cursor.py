@@ -35,6 +35,15 @@ def test_cursor(tab):
             tab.expect(IS_REFUSED, is_refused)
 
 
+# The accent is a wrong key, and the letter that follows it is a key of its own.
+def test_dead_key(tab):
+    for text, copy in [("´s", "shed glad?s"), ("é", "shed glad?")]:
+        begin_copy(tab)
+        tab.call("Input.imeSetComposition", text="´", selectionStart=1, selectionEnd=1)
+        tab.call("Input.insertText", text=text)
+        tab.expect(f"[typing.value, {IS_REFUSED}]", [copy, False])
+
+
 def test_dragging(tab):
     tab.evaluate("""
         const other = document.body.appendChild(document.createElement('input'))
@@ -59,4 +68,5 @@ def test_dragging(tab):
 
 with open_site() as tab:
     test_cursor(tab)
+    test_dead_key(tab)
     test_dragging(tab)
