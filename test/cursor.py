@@ -44,6 +44,18 @@ def test_dead_key(tab):
         tab.expect(f"[typing.value, {IS_REFUSED}]", [copy, False])
 
 
+def test_composed_words(tab):
+    for odd in ["é", "É", "€", "あ", "😀"]:
+        for at in range(3):
+            word = "as"[:at] + odd + "as"[at:]
+            begin_copy(tab)
+            for size in [1, 2, 3]:
+                end = len(word[:size].encode("utf-16-le")) // 2
+                tab.call("Input.imeSetComposition", text=word[:size], selectionStart=end, selectionEnd=end)
+            tab.call("Input.insertText", text=word)
+            tab.expect(f"[typing.value, {IS_REFUSED}]", ["shed glad" + word.replace(odd, "?"), False])
+
+
 def test_dragging(tab):
     tab.evaluate("""
         const other = document.body.appendChild(document.createElement('input'))
@@ -68,5 +80,6 @@ def test_dragging(tab):
 
 with open_site() as tab:
     test_cursor(tab)
+    test_composed_words(tab)
     test_dead_key(tab)
     test_dragging(tab)
