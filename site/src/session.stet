@@ -59,19 +59,29 @@ var key_down_ms: Size? = none
 pub fn note_key_down(at_ms: Size?) { @key_down_ms = at_ms }
 
 // Takes the field's text after an edit at its end. Only one key or an erasure is typing, so a word
-// that comes all at once is refused. Caps Lock is forgiven, since the fingers move in the same way.
+// that comes all at once is refused.
 pub fn follow_field(text: Str) {
   // A phone's keyboard may send a letter with no key. Both times count from the page's start.
   now_ms = @key_down_ms.take() else (Clock.monotonic_micros() / 1000)
-  (typed, field) = (@copy_text, text.lower_ascii())
+  (typed, field) = (@copy_text, as_keys(text))
   clear_refusal()
   if typed.starts_with(field) {
     @typing.erase_to(field.size, now_ms)
-  } else if field.strip_prefix(typed) is some(added) and added.char_count() == 1 {
-    press(if added.size == 1 { added[0] } else { '?' }, now_ms)
+  } else if field.strip_prefix(typed) is some(added) and added.size == 1 {
+    press(added[0], now_ms)
   } else {
     refuse_edit()
   }
+}
+
+// Caps Lock is forgiven, since the fingers move in the same way. Each key has to fit in a byte.
+fn as_keys(text: Str) -> Text {
+  var keys = ""
+  for char in text.chars {
+    keys.push_char(if char.utf8_size() == 1 { char } else { '?' })
+  }
+
+  keys.lower_ascii()
 }
 
 pub fn refuse_edit() {
