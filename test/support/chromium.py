@@ -2,7 +2,7 @@
 import contextlib, functools, http.server, json, os, shutil, subprocess, tempfile, threading, time
 
 CTRL, SHIFT = 2, 8
-KEY_CODES = {"Backspace": 8, "Escape": 27, "End": 35, "Home": 36, "ArrowLeft": 37}
+KEY_CODES = {"Backspace": 8, "Tab": 9, "Escape": 27, "End": 35, "Home": 36, "ArrowLeft": 37}
 
 
 class Tab:
