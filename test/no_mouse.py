@@ -3,6 +3,10 @@
 from support.chromium import open_site
 from support.typist import Typist
 
+TIPS_THAT_TAB_MISSES = """
+    [...document.querySelectorAll('[data-tip]')].filter(it => it.tabIndex < 0).map(it => it.dataset.tip)
+"""
+
 
 def read_by_keyboard(tab):
     """Tabs all round the page, opens what's folded away, and returns the text that then shows."""
@@ -18,5 +22,12 @@ with open_site() as tab:
     for false_start in [[], ["1", "Backspace"]]:
         line = tab.evaluate("original.textContent")
         typist.type([*false_start, *line, " "])
+
+    for report in range(tab.evaluate("document.querySelectorAll('[role=tab]').length")):
+        tab.evaluate(f"document.querySelectorAll('[role=tab]')[{report}].click()")
+        text = read_by_keyboard(tab)
+        tips = tab.evaluate(TIPS_THAT_TAB_MISSES)
+        unread = [tip for tip in tips if tip.lower() not in text]
+        assert tips and not unread, unread
 
     assert f"{line[:2]}: 100 ms" in read_by_keyboard(tab), "the first move's time can't be read"

@@ -32,6 +32,14 @@ test "an arrow is as thick as its pair is slow, and points at the second key" {
   expect tab.count(css(".faded")) == 2 and tab.count(css("[data-pair=br].faded")) == 0
 }
 
+test "the keyboard's focus picks out an arrow, as the pointer does" {
+  tab = open_with(known_typist())
+  tab.focus("Drill br")
+  expect tab.count(css(".faded")) == 2 and tab.count(css("[data-pair=br].faded")) == 0
+  tab.focus("Your copy")
+  expect tab.count(css(".faded")) == 0
+}
+
 test "drilling a pair fills the lines with it, and thins its arrow" {
   tab = open_with(known_typist())
   tab.click("Drill ed")
