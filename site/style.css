@@ -58,6 +58,10 @@ h3 { margin-bottom: 0.7rem; font: 600 1.15rem var(--font-heading) }
 
 .caption { margin-top: 0.8rem; font-size: 0.85rem; color: var(--muted-foreground) }
 
+.in-words { font-size: 0.85rem; color: var(--muted-foreground) }
+.in-words ol { display: flex; flex-wrap: wrap; gap: 0.2rem 1.2rem; padding: 0; list-style: none }
+.in-words li { margin: 0 }
+
 .bar {
   display: grid;
   grid-template-columns: 7.2rem 1fr 3rem;

@@ -40,7 +40,10 @@ view Page() {
 
 view Footer() {
   <footer class="page-end">
-    <p>"Your times are kept in this browser, and go nowhere else."</p>
+    <p>
+      "The speed and accuracy at the top are the average of your last ten lines. "
+      "Your times are kept in this browser, and go nowhere else."
+    </p>
     <button class="ghost small" disabled={session.typist.lines_typed == 0} on.click={forget()}>
       "Forget my typing"
     </button>

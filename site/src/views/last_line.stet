@@ -2,7 +2,7 @@
 import icons { Icon }
 import ../rules/alignment { Kind, Step }
 import ../rules/records
-import ../rules/review { Review }
+import ../rules/review { Review, Timing }
 import ../rules/stopwatch { Gap }
 
 pub table mistake_name(kind: Kind) -> Str {
@@ -47,22 +47,39 @@ pub view LastLine(line: Review, usual: Gap?) {
               <i
                 class.lagging={lag >= records.slow_lag}
                 style.height="{min((100 + lag) / 3, 100)}%"
-                data-tip="{timing.pair.letters()}: {timing.gap} ms"
+                data-tip={timing_text(timing)}
               ></i>
             }
           </span>
           <span class="due">{due(line, step)}</span>
           if step.is_mistake() { <span class="got">{got(line, step)}</span> }
           for at, mistake in erased key at {
-            <span class="erased" data-tip="{mistake_name(mistake.kind)}, erased">
+            <span class="erased" data-tip={erased_text(mistake)}>
               <Icon name={icons.delete}/>
             </span>
           }
         </div>
       }
     </div>
+    <InWords line={line}/>
   </section>
 }
+
+// What the strip's tooltips say, for someone with no mouse.
+view InWords(line: Review) {
+  <details class="in-words">
+    <summary>"Each time and erased mistake"</summary>
+    <ol>
+      for index, step in line.steps key index {
+        if line.timing_at(index) is some(timing) { <li>{timing_text(timing)}</li> }
+        for at, mistake in line.erased_at(step) key at { <li>{erased_text(mistake)}</li> }
+      }
+    </ol>
+  </details>
+}
+
+fn timing_text(timing: Timing) -> Text { "{timing.pair.letters()}: {timing.gap} ms" }
+fn erased_text(mistake: Step) -> Text { "{mistake_name(mistake.kind)}, erased" }
 
 fn due(line: Review, step: Step) -> Text {
   line.line.bytes[step.line_at..step.line_at + step.kind.of_line].utf8_lossy()

@@ -18,6 +18,8 @@ test "the last line shows its mistake and its slow movement" with test_tabs {
   expect tab.attribute(css(".strip .lagging"), "data-tip")
     == "{line[end - 1..].utf8_lossy()}: 240 ms"
   expect style_of(tab, ".strip .lagging") == "height:80%"
+  tab.click(css("summary"))
+  expect tab.texts(css(".in-words li")).last() == "{line[end - 1..].utf8_lossy()}: 240 ms"
 }
 
 test "an erased mistake and one that's left in are each marked in their own way" with test_tabs {

@@ -66,6 +66,12 @@ view SpeedChart(speeds: [Int]) {
       <circle cx={x} cy={y} r="3" data-tip="{speeds[at]} wpm"/>
     }
   </svg>
+  <details class="in-words">
+    <summary>"Each line's speed"</summary>
+    <ol>
+      for at, speed in speeds key at { <li>"{speed} wpm"</li> }
+    </ol>
+  </details>
 }
 
 fn height_of(speed: Int, low: Int, high: Int) -> Int {

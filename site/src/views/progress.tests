@@ -12,6 +12,8 @@ test "the totals and the charts follow the scores" {
   expect tab.texts(css(".progress .bar"))
     == ["swapped 2", "doubled 0", "neighboring key 1", "skipped 1", "wrong key 0", "extra key 0"]
   expect style_of(tab, ".progress h3 + .bar i") == "width:50%"
+  tab.click(css("summary"))
+  expect tab.texts(css(".in-words li")) == ["50 wpm", "70 wpm"]
 }
 
 test "the totals cover the last ten lines, and pass over one that has no speed" {

@@ -39,7 +39,12 @@ pub view WeakPairs(taught: Lesson, standings: [Standing]) {
       }
       <ol>
         for standing in @listed key standing.pair {
-          <li on.pointerenter={@pointed_at = standing.pair} on.pointerleave={@pointed_at = none}>
+          <li
+            on.pointerenter={@pointed_at = standing.pair}
+            on.pointerleave={@pointed_at = none}
+            on.focusin={@pointed_at = standing.pair}
+            on.focusout={@pointed_at = none}
+          >
             <b class="pair">{standing.pair.letters()}</b>
             <div>
               <p class="trouble">{trouble(standing)}</p><small>{fingering(standing.pair)}</small>
