@@ -45,6 +45,7 @@ pub fn Record.slips(self) -> Int { @tries.count(has_tripped => has_tripped) }
 pub fn median(gaps: [Gap]) -> Gap? {
   claim (result is none) == gaps.is_empty()
   claim if result is some(middle) { 2 * gaps.count(gap => gap >= middle) > gaps.size }
+  claim if result is some(middle) { 2 * gaps.count(gap => gap <= middle) >= gaps.size }
 
   if gaps.is_empty() { return none }
   sorted = gaps.sorted()
@@ -53,7 +54,17 @@ pub fn median(gaps: [Gap]) -> Gap? {
 }
 
 // The typist's own pace, which every pair is measured against.
-pub fn usual_gap(records: [Record]) -> Gap? { median(records.flat_map(record => record.gaps)) }
+pub fn usual_gap(records: [Record]) -> Gap? {
+  // It's in the middle of all his times. If it were his quickest, nearly every pair would be slow.
+  spec times = records.flat_map(record => record.gaps)
+  claim match result {
+    none => times.is_empty()
+    some(usual) => 2 * times.count(gap => gap <= usual) >= times.size
+      and 2 * times.count(gap => gap >= usual) > times.size
+  }
+
+  median(records.flat_map(record => record.gaps))
+}
 
 // How much longer than usual a gap is, as a percentage.
 pub fn lag(gap: Gap, usual: Gap) -> Int { Int(gap) * 100 / usual - 100 }
@@ -80,7 +91,7 @@ spec fn is_mostly_slow(gaps: [Gap], usual_gap: Gap?) -> Bool {
 pub fn Record.standing(self, usual_gap: Gap?) -> Standing {
   // A hesitation that's too short to be a pause can't make a pair slow either. Most tries have to
   // be.
-  claim if result.pace == :slow { is_mostly_slow(@gaps, usual_gap) }
+  claim (result.pace == :slow) == is_mostly_slow(@gaps, usual_gap)
 
   var standing = Standing {
     pair: @pair,
@@ -123,6 +134,13 @@ pub fn standings(records: [Record]) -> List<Standing> {
       any record in records {
         record.pair == it.pair and is_mostly_slow(record.gaps, usual_gap(records))
       }
+    }
+  }
+
+  // And no slow pair is left out.
+  claim every record in records {
+    if is_mostly_slow(record.gaps, usual_gap(records)) {
+      any it in result { it.pair == record.pair and it.is_slow() }
     }
   }
 
