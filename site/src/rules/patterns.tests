@@ -1,6 +1,6 @@
 import ./profile { Profile }
 import ./review
-import ./typing { attempt_at, pair }
+import ./typing { Slip, attempt_at, pair, with_slip }
 
 test "a finger's slips add up, though no one pair has many" {
   var all =
@@ -73,4 +73,75 @@ test "a key's slips are forgotten after a hundred more tries" {
   expect named_after(copies).has("Keys of the right little finger went wrong 9 times in 99.")
   copies.push(park)
   expect named_after(copies).is_empty()
+}
+
+// The keys of each finger and then of each row, in the order of the patterns.
+const keys_of_groups: List<Text> = [
+  "qaz", "wsx", "edc", "rfvtgb", "yhnujm", "ik", "ol", "p", "qwertyuiop", "asdfghjkl", "zxcvbnm",
+]
+
+// One line with one slip. If that's erased, he only sees it at the end, and backs up to it.
+data Go { slip: Slip, at: Int, is_erased: Bool }
+
+fn Go.keys(self, line: Str) -> Text {
+  keys = with_slip(line.bytes, @slip, @at).utf8_lossy()
+  if not @is_erased { return keys }
+  keys + "<".repeat(keys.size - @at) + line.bytes[@at..].utf8_lossy()
+}
+
+// Each group's slips and tries, worked out from what the typist did, with no alignment.
+fn expected_counts(line: Str, goes: [Go]) -> List<(Int, Int)> {
+  var tries = List<(u8, Bool)>()
+  for go in goes {
+    culprit = match go.slip {
+      :skip | :double | :wrong => go.at
+      :swap if line[go.at] != line[go.at + 1] => go.at + 1
+      :swap | :extra => -1
+    }
+
+    for at, key in line.bytes { tries.push((key, at == culprit)) }
+  }
+
+  keys_of_groups.map(keys => {
+    var recent = List<(u8, Bool)>()
+    for key in keys.bytes {
+      of_key = tries.filter(it => it.0 == key)
+      recent.extend(of_key[max(of_key.size - 100, 0)..])
+    }
+
+    (recent.count(it => it.1), Int(recent.size))
+  })
+}
+
+fn counts(line: Str, goes: [Go]) -> List<(Int, Int)> {
+  by_finger_and_row(after(line, goes.map(go => go.keys(line)))).map(it => (it.slips, it.tries))
+}
+
+test "each kind of slip counts against just its own key, wherever it comes" {
+  set_time_limit(120s)
+  line = each("keep all papers", "even a dizzy ox")
+  slip = Slip.all[each(0..5)]
+  for at in 0..line.size - if slip == :swap { 1 } else { 0 } {
+    // Until a line has ended, a slip in its last two letters can pass for another kind.
+    for is_erased in [false, at < line.size - 2] {
+      goes = [Go { slip, at, is_erased }]
+      expect counts(line, goes) == expected_counts(line, goes)
+    }
+  }
+}
+
+type Position = Int where 0 <= it < 18
+type Habits = List<(Slip, Position, Bool)> where 1 <= it.size <= 12
+
+test "over many lines, a finger or row has the slips of its keys' last hundred tries" (
+  habits: Habits,
+) {
+  set_time_limit(120s)
+  line = "even eleven were here"
+  goes = List.filled_by(14, n => {
+    (slip, at, is_erased) = habits[n % habits.size]
+    Go { slip, at, is_erased }
+  })
+
+  expect counts(line, goes) == expected_counts(line, goes)
 }
