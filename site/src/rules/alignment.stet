@@ -28,6 +28,20 @@ pub fn Step.shown_at(self) -> Int {
   if @kind.of_line == 0 { max(@line_at - 1, 0) } else { @line_at }
 }
 
+// Where in the line the key is that a mistake counts against, if it has one. That may be a space.
+pub fn Step.culprit_at(self, steps: [Step]) -> Int? {
+  match @kind {
+    :skipped | :neighbor | :wrong => @line_at
+    :swapped => @line_at + 1  // This is the one that came too early.
+    :doubled => {
+      // The repeat of a key that was itself wrong or extra is of no letter in the line.
+      first = try steps.last_where(it => it.typed_at < @typed_at and it.kind != :doubled)
+      if first.kind is :correct | :swapped { first.line_at } else { none }
+    }
+    :correct | :extra => none
+  }
+}
+
 // How many of the line's letters these steps have covered.
 pub fn reach(steps: [Step]) -> Int { steps.sum(step => Int(step.kind.of_line)) }
 

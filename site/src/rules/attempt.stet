@@ -20,7 +20,7 @@ pub spec fn has_real_times(strokes: [Stroke], history: [Event]) -> Bool {
 }
 
 // A mistake, and the copy as far as the key that showed it.
-pub data Erased { step: Step, spot: Spot, typed: List<u8> }
+pub data Erased { step: Step, spot: Spot, culprit_at: Int?, typed: List<u8> }
 
 pub type Attempt {
   pub readonly line: Text,
@@ -120,7 +120,7 @@ fn Attempt.erasable_mistakes(self) -> List<Erased> {
   steps.filter(step => step.is_mistake()).map(step => {
     // A skip has no key of its own, and shows at the next.
     end = step.typed_at + max(step.kind.of_typed, 1)
-    Erased { step, spot: step.spot(steps), typed: typed[..end] }
+    Erased { step, spot: step.spot(steps), culprit_at: step.culprit_at(steps), typed: typed[..end] }
   })
 }
 

@@ -4,6 +4,9 @@ import ./keyboard { Place }
 
 pub type Letter = u8 where 'a' <= it <= 'z'
 
+pub const alphabet: List<Letter> =
+  "abcdefghijklmnopqrstuvwxyz".bytes.filter_map(key => Letter.of(key))
+
 pub data Pair { from: Letter, to: Letter }
 pub Pair is Json
 
@@ -28,7 +31,7 @@ pub fn Pair.letters(self) -> Text { "{Char(@from)}{Char(@to)}" }
 pub fn Pair.start(self) -> Place { place_of(@from) }
 pub fn Pair.end(self) -> Place { place_of(@to) }
 
-fn place_of(letter: Letter) -> Place {
+pub fn place_of(letter: Letter) -> Place {
   keyboard.place_of(letter) else panic("every letter has a key")
 }
 

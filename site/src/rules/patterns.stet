@@ -1,7 +1,8 @@
 // Looks past single pairs, for a finger, a row or a kind of movement that's weak as a whole.
 import ./keyboard { Finger, Row }
-import ./pairs { Movement, Pair }
-import ./records { Record }
+import ./pairs { Letter, Movement, Pair }
+import ./profile { Profile }
+import ./records
 import ./stopwatch { Gap }
 
 // A group needs this many tries before anything is said about it.
@@ -9,15 +10,20 @@ const least_tries = 6
 const notable_lag = 15
 const least_slips = 4
 
-// A pair belongs to the finger and the row of its second key, which is the one that's reached for.
 pub type Group = finger(Finger) | row(Row) | movement(Movement)
 
-fn Group.has(self, pair: Pair) -> Bool {
+fn Group.has_key(self, letter: Letter) -> Bool {
   match self {
-    :finger(finger) => pair.end().finger() == finger
-    :row(row) => pair.end().row == row
-    :movement(movement) => pair.movement() == movement
+    :finger(finger) => pairs.place_of(letter).finger() == finger
+    :row(row) => pairs.place_of(letter).row == row
+    :movement(_) => false
   }
+}
+
+// A pair's times go to the finger and the row of its second key, which is the one that's reached
+// for.
+fn Group.has(self, pair: Pair) -> Bool {
+  if self is :movement(movement) { pair.movement() == movement } else { @has_key(pair.to) }
 }
 
 fn Group.subject(self) -> Text {
@@ -32,22 +38,30 @@ fn Group.subject(self) -> Text {
   }
 }
 
+fn Group.subject_of_slips(self) -> Text {
+  match self {
+    :finger(finger) => "Keys of the {finger.label()} finger"
+    :row(row) => "Keys on the {row.name} row"
+    :movement(_) => @subject()
+  }
+}
+
 pub data Pattern { key group: Group, lag: Int?, slips: Int, tries: Int, is_error_prone: Bool }
 
 pub fn Pattern.is_slow(self) -> Bool { @lag is some(lag) and lag >= notable_lag }
 
-pub fn of(all: [Record]) -> List<Pattern> {
+pub fn of(typist: Profile) -> List<Pattern> {
   groups = Finger.all.map(it => Group.finger(it))
     + Row.all.map(it => Group.row(it))
     + Movement.all.map(it => Group.movement(it))
-  usual = records.usual_gap(all)
-  groups.map(group => measure(group, all, usual))
+  usual = records.usual_gap(typist.records)
+  groups.map(group => measure(group, typist, usual))
 }
 
-fn measure(group: Group, all: [Record], usual: Gap?) -> Pattern {
-  members = all.filter(record => group.has(record.pair))
-  (slips, tries) = slips_and_tries(members)
-  (other_slips, other_tries) = slips_and_tries(all.filter(record => not group.has(record.pair)))
+fn measure(group: Group, typist: Profile, usual: Gap?) -> Pattern {
+  members = typist.records.filter(record => group.has(record.pair))
+  (slips, tries) = slips_and_tries(group, typist, is_inside: true)
+  (other_slips, other_tries) = slips_and_tries(group, typist, is_inside: false)
   slips_over_twice_as_often = slips * other_tries > 2 * other_slips * tries
   Pattern {
     group,
@@ -58,8 +72,15 @@ fn measure(group: Group, all: [Record], usual: Gap?) -> Pattern {
   }
 }
 
-fn slips_and_tries(some_records: [Record]) -> (Int, Int) {
-  (some_records.sum(it => it.slips()), some_records.sum(it => Int(it.tries.size)))
+// Counts them inside the group or outside it. A kind of move goes by pairs, and the rest by keys.
+fn slips_and_tries(group: Group, typist: Profile, is_inside: Bool) -> (Int, Int) {
+  tries = if group is :movement(_) {
+    typist.records.filter(it => group.has(it.pair) == is_inside).flat_map(it => it.tries)
+  } else {
+    pairs.alphabet.filter(it => group.has_key(it) == is_inside).flat_map(it => typist.tries_of(it))
+  }
+
+  (tries.count(has_slip => has_slip), tries.size)
 }
 
 fn lag_of(gaps: [Gap], usual: Gap?) -> Int? {
@@ -76,7 +97,7 @@ pub fn findings(patterns: [Pattern]) -> List<Text> {
     }
 
     if it.is_error_prone {
-      sentences.push("{it.group.subject()} went wrong {it.slips} times in {it.tries}.")
+      sentences.push("{it.group.subject_of_slips()} went wrong {it.slips} times in {it.tries}.")
     }
   }
 

@@ -1,23 +1,39 @@
-import ./profile { Profile }
+import ./records { Record }
 import ./review
 import ./typing { Slip, attempt_at, pair, with_slip }
 
-test "a finger's slips add up, though no one pair has many" {
+test "a finger's slips add up, though no one key has many" {
+  var typist = Profile {}
+  for letter in "ol".bytes { typist.key_tries[letter] = [true, false, true, false] }
+  typist.key_tries['h'] = [false; 12]
+  typist.key_tries['t'] = [false; 4]
+  expect findings(of(typist)) == ["Keys of the right ring finger went wrong 4 times in 8."]
+
+  // The other keys now go wrong just half as often.
+  typist.key_tries['n'] = [true, true, true, false]
+  typist.key_tries['s'] = [true, true, true, false]
+  expect findings(of(typist)).all(sentence => not sentence.contains("right ring"))
+}
+
+test "a kind of move's slips are those of its pairs, which name no finger or row" {
   var all =
-    ["ho", "to", "al", "el"].map(letters => Record { pair: pair(letters), tries: [true, false] })
-  all.push(Record { pair: pair("th"), tries: [false; 12] })
-  expect findings(of(all)) == ["Moves to the right ring finger went wrong 4 times in 8."]
+    ["so", "to", "al", "el"].map(letters => Record { pair: pair(letters), tries: [true, false] })
+  all.push(Record { pair: pair("as"), tries: [false; 12] })
+  expect findings(of(Profile { records: all }))
+    == ["Moves from one hand to the other went wrong 4 times in 8."]
   all.push(Record { pair: pair("in"), tries: [true, true, true] })
-  all.push(Record { pair: pair("as"), tries: [true, true] })
-  expect findings(of(all)).all(sentence => not sentence.contains("right ring"))
+  all.push(Record { pair: pair("ed"), tries: [true, true] })
+  expect findings(of(Profile { records: all })).is_empty()
 }
 
 test "nothing is said without enough to go on" {
-  expect findings(of([])).is_empty()
-  expect findings(of([
-    Record { pair: pair("th"), gaps: [100; 9] },
-    Record { pair: pair("ex"), gaps: [300; 5] },
-  ])).is_empty()
+  expect findings(of(Profile {})).is_empty()
+  expect findings(of(Profile {
+    records: [
+      Record { pair: pair("th"), gaps: [100; 9] },
+      Record { pair: pair("ex"), gaps: [300; 5] },
+    ],
+  })).is_empty()
 }
 
 const park = "park help open paper shop spend keep picture"
@@ -34,7 +50,7 @@ fn after(line: Str, copies: [Text]) -> Profile {
 }
 
 fn by_finger_and_row(typist: Profile) -> List<Pattern> {
-  of(typist.records).filter(it => it.group is not :movement(_))
+  of(typist).filter(it => it.group is not :movement(_))
 }
 
 fn named_after(copies: [Text]) -> List<Text> { findings(by_finger_and_row(after(park, copies))) }

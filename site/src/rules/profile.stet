@@ -2,7 +2,7 @@
 import json { Json }
 import ./alignment { Kind }
 import ./lesson { Lesson }
-import ./pairs { Pair }
+import ./pairs { Letter, Pair }
 import ./records { Record, Standing }
 import ./review { Review, Try }
 import ./stopwatch { Gap }
@@ -10,6 +10,7 @@ import ./stopwatch { Gap }
 pub const lines_to_advance = 3
 pub const accuracy_to_advance = 95
 pub const scores_kept = 60
+const key_tries_kept = 100
 
 pub data Score { words_a_minute: Int?, accuracy: Int, mistakes: List<Kind> }
 pub Score is Json
@@ -21,6 +22,8 @@ pub data Profile {
   lines_typed: Int = 0,
   records: List<Record> = [],
   scores: List<Score> = [],
+  // For each recent try of each key, whether it had a slip.
+  key_tries: Map<Letter, List<Bool>> = Map(),
 }
 
 pub Profile is Json
@@ -89,6 +92,7 @@ pub fn Profile.learn(edit self, line: Review) {
   }
 
   @note_worst_lags()
+  @add_key_tries(line)
   @add_score(line)
   if line.accuracy() >= accuracy_to_advance { @accurate_lines += 1 }
   if @accurate_lines >= lines_to_advance and @lesson.next() is some(next) { @begin(next) }
@@ -116,6 +120,15 @@ fn Profile.note_worst_lags(edit self) {
   for edit record in @records {
     standing = record.standing(usual)
     if standing.is_slow() { record.worst_lag = max(record.worst_lag, standing.lag) }
+  }
+}
+
+pub fn Profile.tries_of(self, letter: Letter) -> List<Bool> { @key_tries.get(letter) else [] }
+
+fn Profile.add_key_tries(edit self, line: Review) {
+  for letter in pairs.alphabet {
+    tries = @tries_of(letter) + line.tries_of(letter)
+    @key_tries[letter] = tries[max(tries.size - key_tries_kept, 0)..]
   }
 }
 

@@ -3,7 +3,7 @@ import ./alignment { Step }
 import ./attempt { Attempt, Erased, Stroke }
 import ./distance
 import ./events { Event }
-import ./pairs { Pair }
+import ./pairs { Letter, Pair }
 import ./stopwatch { Gap }
 
 // Below this, the hands were probably on the wrong keys, and the mistakes would mislead.
@@ -14,6 +14,8 @@ pub type Review {
   pub readonly strokes: List<Stroke>,
   pub readonly steps: List<Step>,
   pub readonly erased: List<Step>,
+  // Where in the line the keys are that the mistakes count against, whether erased or left in.
+  pub readonly culprits_at: List<Int>,
   pub readonly words_a_minute: Int?,
   pub readonly history: ProofOnly<List<Event>>,
 }
@@ -51,10 +53,14 @@ pub fn of(attempt: Attempt) -> Review {
 
   proof distance.exact_copy_has_none(attempt.line.bytes, attempt.line.bytes, true, 0)
   steps = attempt.steps(is_finished: true)
+  erased = attempt.erased()
   Review {
     line: attempt.line,
     strokes: attempt.strokes,
-    erased: without_repeats(attempt.erased(), steps),
+    erased: without_repeats(erased, steps),
+    // Two mistakes at one spot are scored as one, but may be of different keys.
+    culprits_at: steps.filter_map(it => it.culprit_at(steps))
+      + erased.filter_map(it => it.culprit_at),
     steps,
     words_a_minute: words_a_minute(attempt),
     history: attempt.history,
@@ -158,8 +164,18 @@ fn Review.gap_before(self, at: Int) -> Gap? {
   @timing_at(index)?.gap
 }
 
-// A swap is blamed on the two letters that were swapped, and any other mistake on the movement
-// toward the letter that was due.
+// Among pairs, a swap is blamed on the two letters that were swapped, and any other mistake on the
+// movement toward the letter that was due.
 fn blamed_position(mistake: Step) -> Int {
   if mistake.kind == :swapped { mistake.line_at + 1 } else { mistake.line_at }
+}
+
+// For each appearance of this letter in the line, whether a slip counts against it.
+pub fn Review.tries_of(self, letter: Letter) -> List<Bool> {
+  var tries = List<Bool>()
+  for at, key in @line.bytes {
+    if key == letter { tries.push(@culprits_at.has(at)) }
+  }
+
+  tries
 }

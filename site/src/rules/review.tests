@@ -92,11 +92,13 @@ test "erasing keys and typing the same ones again changes no mistake, however cl
   for slip in Slip.all {
     for at in 2..6 {
       keys = with_slip(once, slip, at)
-      expected = of(attempt_at(line, keys.utf8_lossy())).mistakes()
+      expected = of(attempt_at(line, keys.utf8_lossy()))
       for noticed in 3..=keys.size {
         for kept in 2..noticed {
           retyped = concat([keys[..noticed], "<".repeat(noticed - kept), keys[kept..]])
-          expect of(attempt_at(line, retyped.utf8_lossy())).mistakes() == expected
+          review = of(attempt_at(line, retyped.utf8_lossy()))
+          expect review.mistakes() == expected.mistakes()
+          expect review.culprits_at == expected.culprits_at
         }
       }
     }
@@ -164,4 +166,32 @@ test "every erased mistake is shown just once" (choices: List<KeyChoice>) {
   review = of(typing)
   shown = review.steps.flat_map(step => review.erased_at(step))
   expect shown.size == review.erased.size and review.erased.all(mistake => shown.has(mistake))
+}
+
+// The line, with a capital for each letter that a slip counts against.
+fn culprits(keys: Str) -> Text {
+  review = reviewed(keys)
+  var text = review.line.into_bytes()
+  for at in review.culprits_at { text[at] = review.line.upper_ascii()[at] }
+  text.utf8_lossy()
+}
+
+test culprits {
+  "the fiiield"         => "the fIeld"
+  "the fieldd"          => "the fielD"
+  "the feiild"          => "the fIEld"
+  "thef ield"           => "the Field"
+  "th efield"           => "the field"
+  "the  field"          => "the field"
+  "the fiwwld"          => "the fiEld"
+  "the fi11eld"         => "the field"
+  "the fi11<<eld"       => "the fiEld"
+  "the fi11eld<<<<<eld" => "the field"
+  "the fii<wld"         => "the fIEld"
+  "the fii<w<eld"       => "the fIEld"
+  "the fiw<r<eeld"      => "the fiEld"
+}
+
+test "a try has one slip at most" {
+  expect reviewed("the fiw<r<eeld").tries_of('e') == [false, true]
 }

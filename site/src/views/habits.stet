@@ -1,9 +1,9 @@
 // The patterns by finger, row and kind of movement.
 import ../rules/patterns { Pattern }
-import ../rules/records { Record }
+import ../rules/profile { Profile }
 
-pub view Habits(all: [Record]) {
-  live found = patterns.of(all)
+pub view Habits(typist: Profile) {
+  live found = patterns.of(typist)
   live findings = patterns.findings(@found)
 
   <div class="charts">

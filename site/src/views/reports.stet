@@ -32,7 +32,7 @@ pub view Reports(typist: Profile) {
         <p class="example badge warning">"These are an invented typist's results"</p>
       }
       match @shown {
-        :habits => <Habits all={typist.records}/>
+        :habits => <Habits typist={typist}/>
         :pairs => <PairTable standings={typist.standings()}/>
         :progress => <Progress scores={typist.scores}/>
       }
