@@ -1,6 +1,6 @@
 import json
 import random
-import test_tabs { css, open_blank_tab, open_tab, role, wait }
+import test_tabs { BrowserTab, css, open_blank_tab, open_tab, role, wait }
 import ./at_the_page { copy_line, known_typist, open_with, saved_profile, shown_line, type_keys }
 import ./rules/lesson { Lesson }
 import ./rules/profile { Profile }
@@ -52,6 +52,44 @@ test "a line with a skip near either end can be ended, and is saved with that on
       mistakes: [:skipped],
     },
   ]
+}
+
+// Finds a line whose last word is much shorter than the one before it, and leaves that one out.
+fn line_without_a_word(tab: BrowserTab) -> Text {
+  loop {
+    var words = shown_line(tab).split(' ').list().map(word => "{word}")
+    left_out = words.remove(words.size - 2)
+    last = words[words.size - 1]
+    if left_out.size >= last.size + 3 and shown_line(tab).split_text(last).list().size == 2 {
+      return words.join(" ")
+    }
+
+    tab.click("Another line")
+  }
+}
+
+test "Enter ends a line that lacks a word, and after a space the hint says so" {
+  set_time_limit(120s)
+  tab = open_with(Profile { lesson: :qxz })
+  keys = line_without_a_word(tab)
+  size = shown_line(tab).size
+  type_keys(tab, keys)
+  expect tab.has_text(css(".hint"), "after the last word")
+  if each(false, true) {
+    type_keys(tab, " ")
+    expect tab.texts(css(".hint")) == ["That was the last word, so Enter ends the line."]
+    expect saved_profile(tab).lines_typed == 0
+  }
+
+  tab.press("enter")
+  expect saved_profile(tab).scores == [
+    profile.Score {
+      words_a_minute: 120,
+      accuracy: keys.size * 100 / size,
+      mistakes: List.filled(size - keys.size, :skipped),
+    },
+  ]
+  expect tab.value("Your copy") == "" and tab.has_text(css(".hint"), "after the last word")
 }
 
 test "neither a pause nor a moment away is recorded" {

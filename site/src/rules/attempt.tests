@@ -1,7 +1,9 @@
 import sim { Sim }
+import ./alignment { Kind }
 import ./composer
 import ./keyboard { Hand }
 import ./lesson { Lesson }
+import ./review { Review }
 import ./typing { Slip, attempt_at, one_key_over, with_slip }
 
 fn gaps(keys: Str) -> List<Int> {
@@ -92,4 +94,26 @@ test "a leading space is ignored, and a held key stops filling the line" {
   expect attempt_at("the", "  t").typed() == "t"
   held = attempt_at("the field", "t".repeat(99))
   expect held.strokes.size == 29 and held.is_at_end()
+}
+
+const glade = "glade park harbor begin glad part compare heads"
+
+// The line's review, if Enter would end it after these keys.
+fn at_enter(line: Str, keys: Str) -> Review? {
+  attempt = attempt_at(line, keys)
+  if attempt.is_at_end() { review.of(attempt) } else { none }
+}
+
+test "Enter ends a line that lacks a word, and spaces after the last word cost nothing" {
+  keys = "glade park harbor begin glad part heads" + each("", " ", "++ ", "  ")
+  ended = at_enter(glade, keys)
+  expect ended?.accuracy() == 82 and ended?.words_a_minute == 120
+  expect ended?.mistakes().map(it => it.kind) == some(List.filled(8, Kind.skipped))
+}
+
+test "Enter doesn't end a line before its last word, or at an earlier word that's like it" {
+  expect at_enter(glade, "glade park harbor begin glad part " + each("compare", "hea")) is none
+  quiz = "quiz size quiz prize quiz zone lazy zero quiz"
+  expect at_enter(quiz, each("quiz", "quiz size quiz")) is none
+  expect at_enter("parts glade park harbor begin glad compare part", "part") is none
 }
