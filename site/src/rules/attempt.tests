@@ -117,3 +117,50 @@ test "Enter doesn't end a line before its last word, or at an earlier word that'
   expect at_enter(quiz, each("quiz", "quiz size quiz")) is none
   expect at_enter("parts glade park harbor begin glad compare part", "part") is none
 }
+
+test "Enter ends a line whichever words were left out before its last" {
+  set_time_limit(120s)
+  words: List<Text> = ["he", "sheathed", "ahead", "of", "everything", "head"]
+  line = words.join(" ")
+  for from in 0..5 {
+    for to in from + 1..=5 {
+      keys = (words[..from] + words[to..]).join(" ")
+      ended = at_enter(line, keys + each("", " "))
+      expect ended?.mistakes().map(it => it.kind)
+        == some(List.filled(line.size - keys.size, Kind.skipped))
+    }
+  }
+}
+
+// These begin and end with each other, which is what could pass one for another.
+type Word = he | her | hers | she | others
+type Words = List<Word> where 1 <= it.size <= 4
+type Spaces = Int where 0 <= it <= 2
+
+fn spelled(words: [Word]) -> Text { words.map(word => word.name).join(" ") }
+
+test "Enter ends just the lines that Space would, and those at a last word that's like no other" (
+  due: Words,
+  got: Words,
+  spaces: Spaces,
+) {
+  (line, keys) = (spelled(due), spelled(got) + " ".repeat(spaces))
+  last = due[due.size - 1]
+  is_at_last_word =
+    got.last() == last and not due[..due.size - 1].any(word => word.name.starts_with(last.name))
+
+  scored = at_enter(line, keys)?.strokes.map(stroke => stroke.key).utf8_lossy()
+  if is_at_last_word {
+    expect scored == spelled(got)
+  } else if attempt_at(line, keys).is_at_end() {
+    expect scored == keys
+  } else {
+    expect scored is none
+  }
+}
+
+// A copy that lacks only its last letter has a skip, and ends as it does at Space.
+test "Enter never ends a line early while the copy is right so far" (due: Words) {
+  line = spelled(due)
+  for size in 0..line.size - 1 { expect at_enter(line, line.first_bytes(size)) is none }
+}
