@@ -92,6 +92,23 @@ test "Enter ends a line that lacks a word, and after a space the hint says so" {
   expect tab.value("Your copy") == "" and tab.has_text(css(".hint"), "after the last word")
 }
 
+test "the hint about Enter shows just while it's true, and goes before older news" {
+  set_time_limit(120s)
+  tab = open_with(Profile { lesson: :qxz })
+  type_keys(tab, line_without_a_word(tab) + " 1")
+  expect tab.has_text(css(".hint"), "after the last word")
+  tab.press("enter")
+  expect tab.has_text(css(".hint"), "more of the line")
+  tab.press("backspace")
+  expect tab.has_text(css(".hint"), "Enter ends the line")
+  tab.paste("Your copy", "s")
+  expect tab.has_text(css(".hint"), "has to be typed")
+  tab.press("shift")
+  expect tab.has_text(css(".hint"), "Enter ends the line")
+  tab.press("escape")
+  expect tab.has_text(css(".hint"), "after the last word")
+}
+
 test "neither a pause nor a moment away is recorded" {
   tab = open_tab("/")
   line = shown_line(tab)

@@ -28,8 +28,15 @@ tested claim @typing.line == @line.text and @line.text.bytes.all(key => @typist.
 var has_typed = false
 pub live is_newcomer = @typist.lines_typed == 0 and not @has_typed
 
-pub type Notice = too_early | not_typed | too_different | new_keys(Lesson)
-pub var notice: Notice? = none
+pub type Notice = too_early | awaits_enter | not_typed | too_different | new_keys(Lesson)
+var notice: Notice? = none
+
+// A refusal only lasts until the next key. Other news gives way while the line waits for Enter.
+pub live hint: Notice? = if @typing.awaits_enter() and @notice != Notice.not_typed {
+  :awaits_enter
+} else {
+  @notice
+}
 
 fn compose_line() -> Line {
   claim result.lesson == @typist.lesson
@@ -98,19 +105,19 @@ fn press(key: u8, now_ms: Size) {
     @typing.history == old @typing.history + [Event.key(key, now_ms)]
   }
 
-  if @typing.is_ended_by(key) { return finish() }
+  if @typing.is_ended_by(key) { return finish(@typing) }
   @typing.press(key, now_ms)
   @has_typed = true
   if @notice == Notice.too_early { @notice = none }
 }
 
-pub fn finish() {
-  if not @typing.is_at_end() {
-    if not @typing.strokes.is_empty() { @notice = :too_early }
-    return
-  }
+pub fn press_enter() {
+  if @typing.ended_by_enter() is some(ended) { return finish(ended) }
+  if not @typing.strokes.is_empty() { @notice = :too_early }
+}
 
-  finished = review.of(@typing)
+fn finish(ended: Attempt) {
+  finished = review.of(ended)
   lesson_before = @line.lesson
   save_and_go_on(finished)
   if not finished.is_useful() { @notice = :too_different }

@@ -191,3 +191,40 @@ fn has_every_word(typed: [u8], line: [u8]) -> Bool {
 }
 
 pub fn Attempt.is_ended_by(self, key: u8) -> Bool { key == ' ' and @is_at_end() }
+
+// The attempt that's to be scored, if Enter would end the line now.
+pub fn Attempt.ended_by_enter(take self) -> Attempt? {
+  if not @has_last_word() {
+    return if @is_at_end() { self } else { none }
+  }
+
+  @drop_last_spaces()
+  self
+}
+
+// Whether a space has followed the last word without ending the line.
+pub fn Attempt.awaits_enter(self) -> Bool { @strokes.last()?.key == ' ' and @has_last_word() }
+
+// Whether the copy's last word is the line's, and can't be an earlier word or the start of one.
+fn Attempt.has_last_word(self) -> Bool {
+  // With a space in front of every word, only the start of one can match.
+  (line, typed) = (concat([" ", @line]), concat([" ", without_last_spaces(@typed())]))
+  start = line.find_last(' ') else panic("a space was just put there")
+  typed.ends_with(line[start..]) and line.find_bytes(line[start..]) == start
+}
+
+fn without_last_spaces(keys: [u8]) -> [u8] {
+  last = keys.find_last_where(key => key != ' ') else return []
+  keys[..=last]
+}
+
+// Leaves the spaces after the last word out of the copy, its speed and its erased mistakes.
+fn Attempt.drop_last_spaces(edit self) {
+  typed = @typed()
+  kept = without_last_spaces(typed)
+  @interrupt()
+  @erased_earlier = @erased().filter(it => without_last_spaces(it.typed) != kept)
+  @before_erasing = none
+  @presses.truncate(@presses.size - (typed.size - kept.size))
+  @strokes.truncate(kept.size)
+}

@@ -100,8 +100,7 @@ const glade = "glade park harbor begin glad part compare heads"
 
 // The line's review, if Enter would end it after these keys.
 fn at_enter(line: Str, keys: Str) -> Review? {
-  attempt = attempt_at(line, keys)
-  if attempt.is_at_end() { review.of(attempt) } else { none }
+  review.of(try attempt_at(line, keys).ended_by_enter())
 }
 
 test "Enter ends a line that lacks a word, and spaces after the last word cost nothing" {
@@ -109,6 +108,13 @@ test "Enter ends a line that lacks a word, and spaces after the last word cost n
   ended = at_enter(glade, keys)
   expect ended?.accuracy() == 82 and ended?.words_a_minute == 120
   expect ended?.mistakes().map(it => it.kind) == some(List.filled(8, Kind.skipped))
+}
+
+test "a space after the last word is no mistake if it's erased, though a letter there is" {
+  (line, keys) = ("she heard everything ahead", "she heard ahead")
+  expected = at_enter(line, keys)?.mistakes()
+  expect at_enter(line, keys + each(" <", "  <", "  <<", " <<d"))?.mistakes() == expected
+  expect attempt_at(line, keys + each(" 1<", " 1<<")).ended_by_enter()?.erased().size == 1
 }
 
 test "Enter doesn't end a line before its last word, or at an earlier word that's like it" {
@@ -119,14 +125,12 @@ test "Enter doesn't end a line before its last word, or at an earlier word that'
 }
 
 test "Enter ends a line whichever words were left out before its last" {
-  set_time_limit(120s)
   words: List<Text> = ["he", "sheathed", "ahead", "of", "everything", "head"]
-  line = words.join(" ")
+  (line, space) = (words.join(" "), each("", " "))
   for from in 0..5 {
     for to in from + 1..=5 {
       keys = (words[..from] + words[to..]).join(" ")
-      ended = at_enter(line, keys + each("", " "))
-      expect ended?.mistakes().map(it => it.kind)
+      expect at_enter(line, keys + space)?.mistakes().map(it => it.kind)
         == some(List.filled(line.size - keys.size, Kind.skipped))
     }
   }

@@ -61,7 +61,7 @@ pub view Practice() {
         session.clear_refusal()
         if not is_typing(event) { session.look_away() }
       }
-      on.keydown.enter={session.finish()}
+      on.keydown.enter={session.press_enter()}
       on.keydown.escape={session.start_over()}
       on.blur={session.look_away()}
     />
@@ -153,8 +153,8 @@ fn is_missed(steps: [Step], at: Int) -> Bool {
 }
 
 view Hint() {
-  <p class="hint" class.news={session.notice is not none} role="status">
-    match session.notice {
+  <p class="hint" class.news={session.hint is not none} role="status">
+    match session.hint {
       none => {
         <kbd>"Space"</kbd>
         " after the last word brings the next line. "
@@ -162,6 +162,7 @@ view Hint() {
         " starts this one over."
       }
       some(:too_early) => "There's more of the line to type. Esc starts it over."
+      some(:awaits_enter) => "That was the last word, so Enter ends the line."
       some(:not_typed) => "The line has to be typed, so a paste, cut or drop changes nothing."
       some(:too_different) => "That was too far from the line to count. Are your hands on F and J?"
       some(:new_keys(taught)) => "New keys: {spelled_out(taught.new_keys)}"
