@@ -157,6 +157,8 @@ pub fn Attempt.is_at_end(self) -> Bool {
   claim if @keys() == @line.bytes { result }
   claim if (@keys() + [' ']).is_prefix_of(@line.bytes) { not result }
 
+  claim if @keys().is_prefix_of(@line.bytes) and @strokes.size < @line.size - 1 { not result }
+
   // After a skip, it's still the space after the last word that ends the line, and no earlier one.
   claim if distance.lacks_one(@keys(), @line.bytes) and has_two_letters_at_each_end(@line.bytes) {
     result
@@ -168,6 +170,10 @@ pub fn Attempt.is_at_end(self) -> Bool {
 
   (line, typed) = (concat([@line, " "]), concat([@typed(), " "]))
   proof if typed.is_prefix_of(line) { distance.exact_copy_has_none(line, typed, false, 0) }
+  proof if @keys().is_prefix_of(line) {
+    distance.right_but_for_last_key_has_at_most_one(line, typed, 0)
+  }
+
   prove every skipped in 0..@line.size {
     if typed.is_prefix_of(line.without(skipped)) {
       distance.fewest_mistakes(line, typed, false, 0, 0) <= 1
@@ -194,6 +200,21 @@ pub fn Attempt.is_ended_by(self, key: u8) -> Bool { key == ' ' and @is_at_end() 
 
 // The attempt that's to be scored, if Enter would end the line now.
 pub fn Attempt.ended_by_enter(take self) -> Attempt? {
+  // A copy that's right so far is never cut short. One that lacks only its last letter has a skip.
+  claim if (old @keys()).is_prefix_of(old @line.bytes) and old @strokes.size < old @line.size - 1 {
+    result is none
+  }
+
+  claim if old @is_ended_by(' ') { result is not none }
+
+  // Nothing is lost but spaces at the end.
+  claim if result is some(ended) {
+    ended.line == old @line
+      and ended.strokes.is_prefix_of(old @strokes)
+      and (old @strokes)[ended.strokes.size..].all(stroke => stroke.key == ' ')
+      and if old @has_erased_nothing() { ended.has_erased_nothing() }
+  }
+
   if not @has_last_word() {
     return if @is_at_end() { self } else { none }
   }
@@ -207,6 +228,8 @@ pub fn Attempt.awaits_enter(self) -> Bool { @strokes.last()?.key == ' ' and @has
 
 // Whether the copy's last word is the line's, and can't be an earlier word or the start of one.
 fn Attempt.has_last_word(self) -> Bool {
+  claim if result and @keys().is_prefix_of(@line.bytes) { @strokes.size == @line.size }
+
   // With a space in front of every word, only the start of one can match.
   (line, typed) = (concat([" ", @line]), concat([" ", without_last_spaces(@typed())]))
   start = line.find_last(' ') else panic("a space was just put there")

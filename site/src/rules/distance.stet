@@ -36,6 +36,14 @@ pub proof fn exact_copy_has_none(line: [u8], typed: [u8], is_finished: Bool, at:
   if at < typed.size { exact_copy_has_none(line, typed, is_finished, at + 1) }
 }
 
+pub proof fn right_but_for_last_key_has_at_most_one(line: [u8], typed: [u8], at: Int) {
+  require 0 <= at < typed.size and typed[..typed.size - 1].is_prefix_of(line)
+  claim fewest_mistakes(line, typed, false, at, at) <= 1
+  decreases typed.size - at
+
+  if at + 1 < typed.size { right_but_for_last_key_has_at_most_one(line, typed, at + 1) }
+}
+
 // Past the letter that was left out, the text is the same, one place to the left.
 proof fn shifting_is_free(
   line: [u8],

@@ -8,9 +8,11 @@ import ./events { Event }
 import ./profile { Profile }
 import ./review
 
-// Takes the events, and then a space. Returns none unless the line ends at that space, and no
+pub type LastKey = space | enter
+
+// Takes the events, and then Space or Enter. Returns none unless the line ends at that key, and no
 // sooner.
-pub fn play(take typist: Profile, line: Line, history: [Event]) -> Profile? {
+pub fn play(take typist: Profile, line: Line, history: [Event], last_key: LastKey) -> Profile? {
   proved require not history.has(:erasure)
 
   // The right keys in order score 100%, whatever pauses and interruptions come between them.
@@ -59,7 +61,14 @@ pub fn play(take typist: Profile, line: Line, history: [Event]) -> Profile? {
     }
   }
 
-  if not typing.is_ended_by(' ') { return none }
+  match last_key {
+    :space => if not typing.is_ended_by(' ') { return none }
+    :enter => {
+      typing.interrupt()
+      typing = try typing.ended_by_enter()
+    }
+  }
+
   typist.learn(review.of(typing))
   typist
 }
