@@ -223,3 +223,42 @@ pub proof fn right_so_far_is_no_mistake(copying: Copying) {
 
   distance.exact_copy_has_none(copying.line, copying.typed, copying.is_finished, 0)
 }
+
+// From one step up to another, if there are only doubled keys between them, it's all the same key.
+proof fn Copying.repeats_one_key(self, steps: [Step], first: Int, later: Int) {
+  require is_lined_up(steps, @line, @typed) and 0 <= first < later < steps.size
+  require every step in steps { @allows(step.kind, step.line_at, step.typed_at) }
+  require every at in first + 1..later {
+    steps[at].kind == :doubled or steps[at].kind.of_typed == 0
+  }
+
+  require steps[first].kind is :correct | :swapped
+  claim steps[later].typed_at > 0
+    and @typed[steps[later].typed_at - 1] == @line[steps[first].line_at]
+  decreases later
+
+  if later > first + 1 { @repeats_one_key(steps, first, later - 1) }
+}
+
+// A doubled or swapped letter only counts against a key that really was repeated, or came too
+// early.
+pub proof fn culprit_was_pressed(copying: Copying, index: Size) {
+  require index < copying.align().size
+
+  spec steps = copying.align()
+  spec step = steps[index]
+  claim if step.kind is :doubled | :swapped and step.culprit_at(steps) is some(at) {
+    copying.line[at] == copying.typed[step.typed_at]
+  }
+
+  prove every later in 0..steps.size {
+    every earlier in 0..later {
+      steps[earlier].typed_at + steps[earlier].kind.of_typed <= steps[later].typed_at
+    }
+  }
+
+  if steps.find_last_where(it => it.typed_at < step.typed_at and it.kind != :doubled) is some(first)
+      and steps[first].kind is :correct | :swapped {
+    copying.repeats_one_key(steps, first, index)
+  }
+}

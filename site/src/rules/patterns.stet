@@ -59,6 +59,13 @@ pub fn of(typist: Profile) -> List<Pattern> {
 }
 
 fn measure(group: Group, typist: Profile, usual: Gap?) -> Pattern {
+  // A finger or row is only named for four or more slips of its own keys, and it misses none.
+  claim if result.is_error_prone { result.slips >= 4 }
+  claim if group is not :movement(_) {
+    result.slips
+      == pairs.alphabet.sum(it => if group.has_key(it) { typist.slips_of(it) } else { 0 })
+  }
+
   members = typist.records.filter(record => group.has(record.pair))
   (slips, tries) = slips_and_tries(group, typist, is_inside: true)
   (other_slips, other_tries) = slips_and_tries(group, typist, is_inside: false)
@@ -74,13 +81,19 @@ fn measure(group: Group, typist: Profile, usual: Gap?) -> Pattern {
 
 // Counts them inside the group or outside it. A kind of move goes by pairs, and the rest by keys.
 fn slips_and_tries(group: Group, typist: Profile, is_inside: Bool) -> (Int, Int) {
-  tries = if group is :movement(_) {
-    typist.records.filter(it => group.has(it.pair) == is_inside).flat_map(it => it.tries)
-  } else {
-    pairs.alphabet.filter(it => group.has_key(it) == is_inside).flat_map(it => typist.tries_of(it))
+  if group is :movement(_) {
+    moves = typist.records.filter(it => group.has(it.pair) == is_inside)
+    return (moves.sum(it => it.slips()), moves.sum(it => Int(it.tries.size)))
   }
 
-  (tries.count(has_slip => has_slip), tries.size)
+  var slips = 0, tries = 0
+  for letter in pairs.alphabet {
+    if group.has_key(letter) != is_inside { continue }
+    slips += typist.slips_of(letter)
+    tries += typist.tries_of(letter).size
+  }
+
+  (slips, tries)
 }
 
 fn lag_of(gaps: [Gap], usual: Gap?) -> Int? {

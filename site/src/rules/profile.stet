@@ -55,6 +55,8 @@ spec fn adds_each_time(was: [Record], now: [Record], tries: [Try]) -> Bool {
   }
 }
 
+spec fn last_hundred(tries: [Bool]) -> [Bool] { tries[max(tries.size - 100, 0)..] }
+
 pub fn Profile.learn(edit self, line: Review) {
   // A pair only gains a time if the typist went straight from its first key to its second in just
   // that time, with no pause, interruption or erasure between them. If he never did, its times stay
@@ -63,6 +65,13 @@ pub fn Profile.learn(edit self, line: Review) {
 
   // Each try's time is added to its pair's, once and in order, and the last nine are kept.
   claim if line.is_useful() { adds_each_time(old @records, @records, line.tries()) }
+
+  // Each key gains its tries in this line, in order, and keeps the last hundred.
+  claim if line.is_useful() {
+    every letter: Letter {
+      @tries_of(letter) == last_hundred(old @tries_of(letter) + line.tries_of(letter))
+    }
+  }
 
   // The score that's saved is this line's, unless that's under 60%, and then nothing changes.
   claim if line.accuracy() >= 60 {
@@ -125,8 +134,22 @@ fn Profile.note_worst_lags(edit self) {
 
 pub fn Profile.tries_of(self, letter: Letter) -> List<Bool> { @key_tries.get(letter) else [] }
 
+pub fn Profile.slips_of(self, letter: Letter) -> Int {
+  @tries_of(letter).count(has_slip => has_slip)
+}
+
 fn Profile.add_key_tries(edit self, line: Review) {
-  for letter in pairs.alphabet {
+  claim every letter: Letter {
+    @tries_of(letter) == last_hundred(old @tries_of(letter) + line.tries_of(letter))
+  }
+
+  for at, letter in pairs.alphabet {
+    invariant every other: Letter {
+      was = old @tries_of(other)
+      @tries_of(other)
+        == if other - 'a' < at { last_hundred(was + line.tries_of(other)) } else { was }
+    }
+
     tries = @tries_of(letter) + line.tries_of(letter)
     @key_tries[letter] = tries[max(tries.size - key_tries_kept, 0)..]
   }

@@ -43,6 +43,20 @@ pub fn of(attempt: Attempt) -> Review {
     result.mistakes() is [only] and only.kind == :skipped
   }
 
+  // Every mistake counts against its key, whether it's left in or erased, and nothing else does.
+  claim every step in result.steps {
+    if step.culprit_at(result.steps) is some(at) { result.culprits_at.has(at) }
+  }
+
+  claim every mistake in attempt.erased() {
+    if mistake.culprit_at is some(at) { result.culprits_at.has(at) }
+  }
+
+  claim every at in result.culprits_at {
+    (any step in result.steps { step.is_mistake() and step.culprit_at(result.steps) == at })
+      or any mistake in attempt.erased() { mistake.culprit_at == at }
+  }
+
   prove every skipped in 0..attempt.line.size {
     if attempt.keys() == attempt.line.bytes.without(skipped) {
       distance.fewest_mistakes(attempt.line.bytes, attempt.keys(), true, 0, 0) <= 1
@@ -172,6 +186,12 @@ fn blamed_position(mistake: Step) -> Int {
 
 // For each appearance of this letter in the line, whether a slip counts against it.
 pub fn Review.tries_of(self, letter: Letter) -> List<Bool> {
+  claim result.size == @line.bytes.count(key => key == letter)
+
+  // Just this letter's slips are there, wherever in the line they come.
+  claim result.count(has_slip => has_slip)
+    == range_list(0, @line.size).count(at => @line[at] == letter and @culprits_at.has(at))
+
   var tries = List<Bool>()
   for at, key in @line.bytes {
     if key == letter { tries.push(@culprits_at.has(at)) }
