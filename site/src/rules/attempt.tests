@@ -148,16 +148,25 @@ test "Enter ends just the lines that Space would, and those at a last word that'
   got: Words,
   spaces: Spaces,
 ) {
-  (line, keys) = (spelled(due), spelled(got) + " ".repeat(spaces))
-  last = due[due.size - 1]
-  is_at_last_word =
-    got.last() == last and not due[..due.size - 1].any(word => word.name.starts_with(last.name))
+  expect_enter_rule(due, spelled(got) + " ".repeat(spaces))
+}
+
+test "Enter goes by what fitted in the copy" {
+  expect_enter_rule([:her], each("others hers others others", "others hers she she her he"))
+}
+
+fn expect_enter_rule(due: [Word], keys: Str) {
+  line = spelled(due)
+  fitted = keys.first_bytes(line.size + 20)
+  last = due[due.size - 1].name
+  is_at_last_word = fitted.words().list().last() == last
+    and not due[..due.size - 1].any(word => word.name.starts_with(last))
 
   scored = at_enter(line, keys)?.strokes.map(stroke => stroke.key).utf8_lossy()
   if is_at_last_word {
-    expect scored == spelled(got)
+    expect scored == fitted.trim()
   } else if attempt_at(line, keys).is_at_end() {
-    expect scored == keys
+    expect scored == fitted
   } else {
     expect scored is none
   }
