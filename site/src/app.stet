@@ -13,7 +13,14 @@ import ./views/weak_pairs { WeakPairs }
 // These are the only ways to make a line or to save, and each claims to leave a line for the lesson
 // that's saved.
 claim never uses composer.compose except [session.compose_line]
-claim never uses Storage.set except [session.save_and_go_on, session.choose_lesson, session.forget]
+
+claim never uses Storage.set except [
+  session.save_and_go_on,
+  session.choose_lesson,
+  session.use_text,
+  session.remove_text,
+  session.forget,
+]
 
 view Page() {
   live shown = if session.is_newcomer { example.typist } else { session.typist }
@@ -42,9 +49,13 @@ view Footer() {
   <footer class="page-end">
     <p>
       "The speed and accuracy at the top are the average of your last ten lines. "
-      "Your times are kept in this browser, and go nowhere else."
+      "Your times and your words are kept in this browser, and go nowhere else."
     </p>
-    <button class="ghost small" disabled={session.typist.lines_typed == 0} on.click={forget()}>
+    <button
+      class="ghost small"
+      disabled={session.typist.lines_typed == 0 and not session.has_text}
+      on.click={forget()}
+    >
       "Forget my typing"
     </button>
   </footer>
@@ -53,7 +64,8 @@ view Footer() {
 action forget() {
   skip if running
 
-  detail = "Your times, your mistakes and the keys that you've gained will all be erased."
+  detail =
+    "Your times, your mistakes, your text and the keys that you've gained will all be erased."
   if await dialog.confirm(
     "Forget your typing?",
     detail: detail,

@@ -36,6 +36,21 @@ pub fn saved_profile(tab: BrowserTab) -> Profile {
   json.try_decode<Profile>(text) else panic("the saved profile can't be read")
 }
 
+// It has 100 words.
+pub const short_text =
+  "the ".repeat(60) + "other ".repeat(20) + "kubernetes ".repeat(18) + "pizza pizza"
+
+pub fn give_text(tab: BrowserTab, text: Str) {
+  tab.click("My text")
+  tab.paste("Something that you wrote", text)
+  tab.click("Use this text")
+}
+
+pub fn remove_text(tab: BrowserTab) {
+  tab.click("My text")
+  tab.click("Remove my text")
+}
+
 pub fn shown_line(tab: BrowserTab) -> Text { tab.texts(css("#original"))[0] }
 
 // Presses a key every 100 ms, which is 120 words a minute.

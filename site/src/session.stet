@@ -1,14 +1,21 @@
-// The page's state: the saved profile, and the line that's being typed.
+// The page's state: the saved profile and text, and the line that's being typed.
 import storage
 import ./rules/attempt { Attempt }
 import ./rules/composer { Line }
 import ./rules/events { Event }
 import ./rules/lesson { Lesson }
+import ./rules/own_text { OwnText }
 import ./rules/pairs { Pair }
 import ./rules/profile { Profile }
 import ./rules/review { Review }
 
 live saved = storage.slot("profile", Profile {}, on.outside_change: follow_other_tab())
+
+// The text has a slot of its own, so that changing it can't touch the profile, and a line's end
+// doesn't have to save it again.
+live saved_text = storage.slot("text", OwnText {}, on.outside_change: next_line())
+pub live my_text = @saved_text.value
+pub live has_text = not @my_text.counts.is_empty()
 
 // This is `@saved.value`, in a form that a proof can follow.
 pub live typist = @saved.found else Profile {}
@@ -158,10 +165,32 @@ pub fn toggle_pin(pair: Pair) {
   next_line()
 }
 
+pub fn use_text(text: OwnText) {
+  claim @line.lesson == @typist.lesson
+
+  @saved_text.set(text)
+  next_line()
+}
+
+pub fn remove_text() {
+  claim @line.lesson == @typist.lesson
+
+  erase_text()
+  next_line()
+}
+
+fn erase_text() {
+  @saved_text.set(OwnText {})
+
+  // A slot keeps a save that it couldn't wholly read, and that may have his words.
+  for key in ["text", "text.unread", "text.replaced"] { _ = Storage.set(:local, key, none) }
+}
+
 pub fn forget() {
   claim @line.lesson == @typist.lesson
 
   @saved.set(Profile {})
+  erase_text()
   @pinned = none
   @last_review = none
   @has_typed = false
@@ -180,5 +209,6 @@ task catch_up {
   loop {
     await Window.wait_for(["visibilitychange"])
     @saved.read_again()
+    @saved_text.read_again()
   }
 }

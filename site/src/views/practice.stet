@@ -4,6 +4,7 @@ import ../rules/alignment { Step }
 import ../rules/lesson { Lesson }
 import ../rules/profile
 import ../session
+import ./my_text { MyText }
 
 pub fn focus_field() { Window.focus("typing") }
 
@@ -25,6 +26,7 @@ pub view Practice() {
   <section class="practice" aria-label="Practice">
     <header>
       <Focus/>
+      <MyText/>
       <button
         class="ghost small"
         on.click={
