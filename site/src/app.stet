@@ -24,6 +24,7 @@ claim never uses Storage.set except [
 
 view Page() {
   live shown = if session.is_newcomer { example.typist } else { session.typist }
+  live usage = if session.is_newcomer { none } else { session.usage }
 
   <main on.keydown={practice.catch_stray_key(event)}>
     <header class="masthead">
@@ -34,7 +35,7 @@ view Page() {
       <Totals typist={session.typist}/>
     </header>
     <Practice/>
-    <WeakPairs taught={@shown.lesson} standings={@shown.standings()}/>
+    <WeakPairs taught={@shown.lesson} standings={@shown.standings()} usage={@usage}/>
     if session.last_review is some(line) {
       <LastLine line={line} usual={records.usual_gap(session.typist.records)}/>
     }

@@ -1,6 +1,7 @@
 // Helpers for the page's tests.
 import json
 import test_tabs { BrowserTab, css, open_blank_tab, wait }
+import ./rules/costs { among_steady, record }
 import ./rules/profile { Profile }
 import ./rules/records { Record }
 import ./rules/typing { pair }
@@ -24,6 +25,14 @@ pub fn known_typist() -> Profile {
   }
 }
 
+// His usual gap is 100 ms too. His commonest slow pairs are the least slow.
+pub fn writer(has_slips: Bool = false) -> Profile {
+  er = record("er", 150, slips: if has_slips { 3 } else { 0 }, tries: 12)
+  ku = record("ku", 100, slips: if has_slips { 2 } else { 0 }, tries: 10)
+  records = among_steady([record("th", 140), er, record("zz", 200), record("oz", 250), ku])
+  Profile { ..known_typist(), records }
+}
+
 pub fn open_with(typist: Profile) -> BrowserTab {
   tab = open_blank_tab()
   tab.store(:local, "profile", json.encode(typist))
@@ -35,10 +44,6 @@ pub fn saved_profile(tab: BrowserTab) -> Profile {
   text = tab.stored(:local, "profile") else return Profile {}
   json.try_decode<Profile>(text) else panic("the saved profile can't be read")
 }
-
-// It has 100 words.
-pub const short_text =
-  "the ".repeat(60) + "other ".repeat(20) + "kubernetes ".repeat(18) + "pizza pizza"
 
 pub fn give_text(tab: BrowserTab, text: Str) {
   tab.click("My text")

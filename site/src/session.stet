@@ -2,6 +2,7 @@
 import storage
 import ./rules/attempt { Attempt }
 import ./rules/composer { Line }
+import ./rules/costs
 import ./rules/events { Event }
 import ./rules/lesson { Lesson }
 import ./rules/own_text { OwnText }
@@ -16,6 +17,7 @@ live saved = storage.slot("profile", Profile {}, on.outside_change: follow_other
 live saved_text = storage.slot("text", OwnText {}, on.outside_change: next_line())
 pub live my_text = @saved_text.value
 pub live has_text = not @my_text.counts.is_empty()
+pub live usage = costs.usage_in(@my_text)
 
 // This is `@saved.value`, in a form that a proof can follow.
 pub live typist = @saved.found else Profile {}

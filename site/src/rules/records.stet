@@ -76,6 +76,8 @@ pub data Standing {
   pair: Pair,
   gap: Gap?,
   lag: Int = 0,
+  // The same in milliseconds.
+  delay: Int = 0,
   pace: Pace = :unknown,
   slips: Int,
   tries: Int,
@@ -103,6 +105,7 @@ pub fn Record.standing(self, usual_gap: Gap?) -> Standing {
 
   if standing.gap is some(gap) and usual_gap is some(usual) {
     standing.lag = lag(gap, usual)
+    standing.delay = Int(gap) - usual
     standing.pace = pace(@gaps.size >= least_gaps, standing.lag >= slow_lag)
   }
 

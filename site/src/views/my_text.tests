@@ -1,9 +1,10 @@
 import json
 import test_tabs { BrowserTab, TabStorageArea, css, open_blank_tab, open_tab, role, wait }
 import ../at_the_page {
-  copy_line, give_text, known_typist, open_with, remove_text, saved_profile, short_text, shown_line,
+  copy_line, give_text, known_typist, open_with, remove_text, saved_profile, shown_line,
   type_keys,
 }
+import ../rules/costs { short_text }
 import ../rules/own_text { odd_line }
 
 with test_tabs

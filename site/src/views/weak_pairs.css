@@ -20,3 +20,5 @@ li {
 
 li + li { border-top: 1px solid var(--border) }
 small { color: var(--muted-foreground) }
+.cost, .total { font-weight: 600; font-variant-numeric: tabular-nums }
+.total { margin-top: 0.2rem; padding-top: 0.6rem; border-top: 1px solid var(--border) }

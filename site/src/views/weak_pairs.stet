@@ -1,5 +1,6 @@
 // The diagram, beside a list of the pairs that most need practice.
 import ../rules/composer
+import ../rules/costs { Usage }
 import ../rules/lesson { Lesson }
 import ../rules/pairs { Pair }
 import ../rules/records { Standing }
@@ -7,12 +8,9 @@ import ../session
 import ./diagram { Diagram }
 import ./practice
 
-const pairs_listed = 5
-
-pub view WeakPairs(taught: Lesson, standings: [Standing]) {
+pub view WeakPairs(taught: Lesson, standings: [Standing], usage: Usage?) {
   var pointed_at: Pair? = none
-  live weak = standings.filter(it => it.is_weak())
-  live listed: List<Standing> = @weak[..min(@weak.size, pairs_listed)]
+  live listed = costs.listed(standings, usage)
 
   // A row that leaves the list while it's under the pointer never hears the pointer go.
   live highlighted = @listed.first_where(it => it.pair == @pointed_at)?.pair
@@ -31,7 +29,7 @@ pub view WeakPairs(taught: Lesson, standings: [Standing]) {
     </div>
     <div>
       <h2>"Weakest pairs"</h2>
-      if @weak.is_empty() {
+      if @listed.is_empty() {
         <p class="muted">
           "None stands out yet. A pair gets an arrow once it has been timed {records.least_gaps} times, "
           "and mostly takes {records.slow_lag}% longer than your usual move. Pauses never count."
@@ -47,12 +45,22 @@ pub view WeakPairs(taught: Lesson, standings: [Standing]) {
           >
             <b class="pair">{standing.pair.letters()}</b>
             <div>
-              <p class="trouble">{trouble(standing)}</p><small>{fingering(standing.pair)}</small>
+              <p class="trouble">{trouble(standing)}</p>
+              if usage is some(mine) { <p class="cost">{cost_text(mine, mine.cost(standing))}</p> }
+              <small>{fingering(standing.pair)}</small>
             </div>
             <DrillButton pair={standing.pair}/>
           </li>
         }
       </ol>
+      if usage is some(mine) {
+        <p class="total">"All pairs together: {cost_text(mine, mine.total_cost(standings))}"</p>
+      } else if not session.has_text {
+        <p class="caption">
+          "Give something that you wrote under " <i>"My text"</i>
+          ", and these will go by the time that they cost you, and lines will use your words."
+        </p>
+      }
     </div>
   </section>
 }
@@ -72,6 +80,8 @@ pub view DrillButton(pair: Pair) {
     </button>
   }
 }
+
+fn cost_text(usage: Usage, cost: Int) -> Text { "{usage.seconds(cost)} s per 1,000 words" }
 
 fn trouble(standing: Standing) -> Text {
   var parts = List<Text>()

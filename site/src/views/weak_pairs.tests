@@ -1,5 +1,8 @@
-import test_tabs { BrowserTab, css }
-import ../at_the_page { copy_line, known_typist, open_with, shown_line }
+import test_tabs { BrowserTab, css, open_tab }
+import ../at_the_page {
+  copy_line, give_text, known_typist, open_with, remove_text, saved_profile, shown_line, writer,
+}
+import ../rules/costs { among_steady, record, short_text }
 import ../rules/profile { Profile }
 
 with test_tabs
@@ -59,4 +62,56 @@ test "only introduced keys are lit, and only their pairs can be drilled" {
   expect tab.texts(css(".introduced")).join("") == "wertyuiopasdfghjklcnm"
   expect not tab.is_visible("Drill br") and not tab.is_visible("Stop drilling")
   expect not shown_line(tab).contains("b")
+}
+
+fn listed_pairs(tab: BrowserTab) -> Text { tab.texts(css(".weak-pairs .pair")).join(" ") }
+
+fn costs_shown(tab: BrowserTab) -> Text {
+  tab.texts(css(".cost, .total")).join(", ").replace(" s per 1,000 words", "")
+}
+
+fn offers_a_text(tab: BrowserTab) -> Bool { tab.has_text(css(".weak-pairs"), "under My text") }
+
+test "with a text the list goes by cost, after a reload and in a second tab too" {
+  (tab, other) = (open_with(writer()), open_tab("/"))
+  expect listed_pairs(tab) == "oz zz er th" and costs_shown(tab) == "" and offers_a_text(tab)
+  give_text(tab, short_text)
+  expect tab.is_visible("32.0 s per 1,000 words")
+  if each(false, true) { tab.reload() }
+  for it in [tab, other] {
+    expect listed_pairs(it) == "th er zz oz" and not offers_a_text(it)
+    expect costs_shown(it) == "32.0, 19.0, 2.0, 0.0, All pairs together: 53.0"
+  }
+
+  remove_text(tab)
+  for it in [tab, other] {
+    expect listed_pairs(it) == "oz zz er th" and costs_shown(it) == ""
+  }
+
+  expect saved_profile(tab) == writer()
+}
+
+test "slips add to a pair's cost, whether or not it's slow" {
+  tab = open_with(writer(has_slips: true))
+  give_text(tab, short_text)
+  expect listed_pairs(tab) == "er th ku zz oz"
+  expect costs_shown(tab) == "66.5, 32.0, 18.0, 2.0, 0.0, All pairs together: 118.5"
+}
+
+test "common pairs take the places of slower ones, and the total has those that aren't listed" {
+  rare = ["oz", "ze", "az", "iz", "zz", "za"].map(letters => record(letters, 200))
+  common = ["th", "he", "er", "ot"].map(letters => record(letters, 140))
+  tab = open_with(Profile { ..writer(), records: among_steady(rare + common) })
+  give_text(tab, short_text)
+  expect listed_pairs(tab) == "th he er ot iz"
+  expect costs_shown(tab) == "32.0, 32.0, 15.2, 8.0, 2.0, All pairs together: 93.2"
+}
+
+test "the example shows no costs" {
+  tab = open_tab("/")
+  example = listed_pairs(tab)
+  give_text(tab, "mission lesson ".repeat(50))
+  expect listed_pairs(tab) == example and costs_shown(tab) == ""
+  tab.press("s")
+  expect listed_pairs(tab) == "" and costs_shown(tab) == "All pairs together: 0.0"
 }
