@@ -39,7 +39,7 @@ view Page() {
     if session.last_review is some(line) {
       <LastLine line={line} usual={records.usual_gap(session.typist.records)}/>
     }
-    <Reports typist={@shown}/>
+    <Reports typist={@shown} usage={@usage}/>
     <Footer/>
     <ConfirmDialog/>
     <Tooltips/>

@@ -1,4 +1,5 @@
 // The geometry of the keyboard diagram: where the keys go, and which arrows join them.
+import ./costs { Usage }
 import ./keyboard { Place }
 import ./pairs { Pair }
 import ./records { Standing }
@@ -37,8 +38,9 @@ fn width_for(lag: Int) -> F64 {
 // The shaft and the head are SVG paths.
 pub data Arrow { key pair: Pair, is_slow: Bool, width: F64, widest: F64, shaft: Text, head: Text }
 
-pub fn of(standings: [Standing]) -> List<Arrow> {
+pub fn of(standings: [Standing], usage: Usage? = none) -> List<Arrow> {
   var slow = standings.filter(it => it.is_slow()).sorted_by(it => -it.lag)
+  if usage is some(mine) { slow.sort_by(it => -mine.cost(it)) }
   var caught_up = standings.filter(it => it.has_caught_up()).sorted_by(it => -it.worst_lag)
   slow.truncate(slow_shown)
   caught_up.truncate(caught_up_shown)

@@ -1,5 +1,6 @@
 // The keyboard, with the slow movements drawn across it.
 import ../rules/arrows { Arrow, key_pitch }
+import ../rules/costs { Usage }
 import ../rules/keyboard { Place, Row }
 import ../rules/lesson { Lesson }
 import ../rules/pairs { Pair }
@@ -8,8 +9,8 @@ import ../rules/records { Standing }
 const keys_in_a_row = 10
 const key_size = key_pitch - 6.0
 
-pub view Diagram(taught: Lesson, standings: [Standing], highlighted: Pair?) {
-  live drawn = arrows.of(standings)
+pub view Diagram(taught: Lesson, standings: [Standing], usage: Usage?, highlighted: Pair?) {
+  live drawn = arrows.of(standings, usage: usage)
   live has_highlight = @drawn.any(arrow => arrow.pair == highlighted)
 
   <figure>

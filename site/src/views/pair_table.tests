@@ -1,5 +1,6 @@
-import test_tabs { css }
-import ../at_the_page { known_typist, open_with }
+import test_tabs { css, open_tab }
+import ../at_the_page { give_text, known_typist, open_with, remove_text, writer }
+import ../rules/costs { short_text }
 
 test "the table has every pair, and any of them can be found and drilled" with test_tabs {
   tab = open_with(known_typist())
@@ -16,4 +17,28 @@ test "the table has every pair, and any of them can be found and drilled" with t
   expect tab.count(css("tbody tr")) == 1 and tab.value("Your copy") == ""
   tab.click("Drill th")
   expect tab.texts(css(".focus .pair")) == ["th"] and tab.is_focused("Your copy")
+}
+
+const cost_header = "Cost per 1,000 words"
+
+test "with a text the table has a column of costs, which sorts as numbers" with test_tabs {
+  tab = open_with(writer(has_slips: true))
+  tab.click("Every pair")
+  plain_rows = tab.texts(css("tbody tr"))
+  expect not tab.is_visible(cost_header)
+  give_text(tab, short_text)
+  tab.click(cost_header)
+  expect tab.texts(css("tbody .pair"))[5..] == ["zz", "ku", "th", "er"]
+  tab.click(cost_header)
+  expect tab.texts(css("tbody .pair"))[..4] == ["er", "th", "ku", "zz"]
+  expect tab.texts(css("tbody tr"))[0] == "er same hand slow 150 +50% 3 in 12 66.5 s Drill"
+  remove_text(tab)
+  expect not tab.is_visible(cost_header) and tab.texts(css("tbody tr")) == plain_rows
+}
+
+test "the example's table has no costs" with test_tabs {
+  tab = open_tab("/")
+  give_text(tab, short_text)
+  tab.click("Every pair")
+  expect tab.is_visible("Recent slips") and not tab.is_visible(cost_header)
 }

@@ -1,5 +1,6 @@
 // The longer reports, a tab for each.
 import widgets/tabs
+import ../rules/costs { Usage }
 import ../rules/profile { Profile }
 import ../session
 import ./habits { Habits }
@@ -13,7 +14,7 @@ table Report | title: Str {
   progress   | "Progress"
 }
 
-pub view Reports(typist: Profile) {
+pub view Reports(typist: Profile, usage: Usage?) {
   var shown = Report.habits
 
   <section aria-label="Reports">
@@ -33,7 +34,7 @@ pub view Reports(typist: Profile) {
       }
       match @shown {
         :habits => <Habits typist={typist}/>
-        :pairs => <PairTable standings={typist.standings()}/>
+        :pairs => <PairTable standings={typist.standings()} usage={usage}/>
         :progress => <Progress scores={typist.scores}/>
       }
     </tabs.Panel>

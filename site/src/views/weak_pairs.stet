@@ -25,7 +25,7 @@ pub view WeakPairs(taught: Lesson, standings: [Standing], usage: Usage?) {
           <h2>"Your keyboard"</h2>
         }
       </header>
-      <Diagram taught={taught} standings={standings} highlighted={@highlighted}/>
+      <Diagram taught={taught} standings={standings} usage={usage} highlighted={@highlighted}/>
     </div>
     <div>
       <h2>"Weakest pairs"</h2>

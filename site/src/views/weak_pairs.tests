@@ -115,3 +115,12 @@ test "the example shows no costs" {
   tab.press("s")
   expect listed_pairs(tab) == "" and costs_shown(tab) == "All pairs together: 0.0"
 }
+
+test "the costliest slow pairs get the arrows, which are still as thick as they're slow" {
+  rare = ["oz", "ze", "az", "ix", "xt", "qu", "zy", "zz"].map(letters => record(letters, 200))
+  tab = open_with(Profile { ..writer(), records: among_steady(rare + [record("th", 150)]) })
+  expect tab.count(css(".arrow")) == 8 and tab.count(css("[data-pair=th]")) == 0
+  give_text(tab, short_text)
+  expect tab.count(css(".arrow")) == 8 and tab.count(css("[data-pair=zy]")) == 0
+  expect ["th", "zz", "oz"].map(letters => width(tab, letters)) == [6.5, 9.5, 9.5]
+}
