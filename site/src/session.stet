@@ -9,6 +9,7 @@ import ./rules/own_text { OwnText }
 import ./rules/pairs { Pair }
 import ./rules/profile { Profile }
 import ./rules/review { Review }
+import ./rules/stock
 
 live saved = storage.slot("profile", Profile {}, on.outside_change: follow_other_tab())
 
@@ -21,7 +22,10 @@ pub live usage = costs.usage_in(@my_text)
 
 // This is `@saved.value`, in a form that a proof can follow.
 pub live typist = @saved.found else Profile {}
-pub live words = @typist.lesson.words()
+
+// The stock follows just the lesson, so that it isn't made again after every line.
+live taught = @typist.lesson
+pub live supply = stock.of(@taught, text: @my_text)
 
 pub var pinned: Pair? = none
 pub var line = compose_line()
@@ -50,7 +54,7 @@ pub live hint: Notice? = if @typing.awaits_enter() and @notice != Notice.not_typ
 fn compose_line() -> Line {
   claim result.lesson == @typist.lesson
 
-  composer.compose(@typist.lesson, @typist.standings(), @pinned, Random.below(1 << 30))
+  composer.compose(@supply, @typist.standings(), @pinned, Random.below(1 << 30))
 }
 
 pub fn next_line() {

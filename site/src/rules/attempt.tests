@@ -4,6 +4,7 @@ import ./composer
 import ./keyboard { Hand }
 import ./lesson { Lesson }
 import ./review { Review }
+import ./stock
 import ./typing { Slip, attempt_at, one_key_over, with_slip }
 
 fn gaps(keys: Str) -> List<Int> {
@@ -61,7 +62,7 @@ fn end_of(line: Str, keys: [u8]) -> Int? {
 
 test "a line ends after its last word, wherever a hand strays" (taught: Lesson, seed: u8) {
   set_time_limit(120s)
-  line = composer.compose(taught, [], none, seed).text
+  line = composer.compose(stock.of(taught), [], none, seed).text
   hands: List<Hand> = if Sim.below(2) == 0 { Hand.all } else { [Hand.all[Sim.below(2)]] }
   from = Sim.below(line.size)
   keys = concat([line.bytes[..from], one_key_over(line.bytes[from..], hands)])

@@ -4,6 +4,7 @@ import ./attempt
 import ./lesson { Lesson }
 import ./pairs { Pair }
 import ./records { Standing }
+import ./stock { Stock }
 
 // A line ends with the first word that takes it to this length.
 const least_size = 44
@@ -28,15 +29,15 @@ pub fn Line.is_in_focus(self, at: Int) -> Bool {
   [at, at + 1].any(end => pairs.ending_at(@text, end) is some(pair) and @focus.has(pair))
 }
 
-pub fn compose(taught: Lesson, standings: [Standing], pinned: Pair?, seed: Int) -> Line {
-  claim result.lesson == taught
+pub fn compose(supply: Stock, standings: [Standing], pinned: Pair?, seed: Int) -> Line {
+  claim result.lesson == supply.lesson
 
   var rng = random.new(seed)
-  words = taught.words()
-  focus: List<Pair> = if pinned is some(pair) and can_practice(words, pair) {
+  (taught, words) = (supply.lesson, supply.words)
+  focus: List<Pair> = if pinned is some(pair) and supply.can_practice(pair) {
     [pair]
   } else {
-    choose_focus(words, standings, edit rng)
+    choose_focus(supply, standings, edit rng)
   }
 
   tried = Set.of(standings.map(it => it.pair))
@@ -55,15 +56,10 @@ pub fn compose(taught: Lesson, standings: [Standing], pinned: Pair?, seed: Int) 
   Line { text, lesson: taught, focus }
 }
 
-pub fn can_practice(words: [Text], pair: Pair) -> Bool {
-  letters = pair.letters()
-  words.any(word => word.contains(letters))
-}
-
 // Weak pairs come first, but the last place goes to the likeliest suspect. Otherwise a few known
 // weaknesses would keep a worse one from ever being confirmed.
-fn choose_focus(words: [Text], standings: [Standing], edit rng: Rng) -> List<Pair> {
-  var weak = standings.filter(it => it.is_weak() and can_practice(words, it.pair))
+fn choose_focus(supply: Stock, standings: [Standing], edit rng: Rng) -> List<Pair> {
+  var weak = standings.filter(it => it.is_weak() and supply.can_practice(it.pair))
   weak.truncate(pairs_in_the_draw)
 
   var focus = List<Pair>()
@@ -71,7 +67,7 @@ fn choose_focus(words: [Text], standings: [Standing], edit rng: Rng) -> List<Pai
     focus.push(weak.remove(index).pair)
   }
 
-  suspects = standings.filter(it => it.pace == :suspect and can_practice(words, it.pair))
+  suspects = standings.filter(it => it.pace == :suspect and supply.can_practice(it.pair))
   if not suspects.is_empty() { focus.truncate(pairs_in_focus - 1) }
   focus.extend(suspects.map(it => it.pair))
   focus.truncate(pairs_in_focus)

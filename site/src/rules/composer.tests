@@ -21,7 +21,7 @@ fn words_with(line: Line, letters: Str) -> Int {
 
 test "a line is different words from the lesson, and fits on the page" {
   taught = Lesson.all[each(0..8)]
-  line = compose(taught, [], none, each(0..10))
+  line = compose(stock.of(taught), [], none, each(0..10))
   words = line.text.split(' ').list()
   expect 44 <= line.text.size <= 54
   expect words.all(word => taught.words().has(word) and words.count(it => it == word) == 1)
@@ -32,7 +32,7 @@ test "each weak pair has a word, and most words have a weak pair" {
     standing("br", :slow), standing("ce", :slow), standing("um", :slow),
     standing("th", :steady),
   ]
-  line = compose(lesson.last, standings, none, each(0..30))
+  line = compose(stock.of(lesson.last), standings, none, each(0..30))
   expect focus_of(line) == ["br", "ce", "um"]
   counts = ["br", "ce", "um"].map(letters => words_with(line, letters))
   expect counts.all(count => count >= 1) and counts.sum() * 4 >= line.text.words().list().size * 3
@@ -41,34 +41,39 @@ test "each weak pair has a word, and most words have a weak pair" {
 test "words with two weak pairs are favored" {
   // Only "brief" and a few others have both, among some sixty words that have one.
   standings = [standing("br", :slow), standing("ri", :slow)]
-  lines = List.filled_by(30, seed => compose(lesson.last, standings, none, seed))
+  lines = List.filled_by(30, seed => compose(stock.of(lesson.last), standings, none, seed))
   expect lines.sum(line => words_with(line, "bri")) >= 60
 }
 
 test "suspects fill the room that weak pairs leave" {
   standings = [standing("ed", :slow), standing("sh", :suspect), standing("li", :steady)]
-  expect focus_of(compose(:home, standings, none, 1)) == ["ed", "sh"]
+  expect focus_of(compose(stock.of(:home), standings, none, 1)) == ["ed", "sh"]
 }
 
 test "a weak or pinned pair is left out if its keys haven't been introduced" {
-  line = compose(:home, [standing("br", :slow), standing("ce", :suspect)], typing.pair("qu"), 1)
+  line = compose(
+    stock.of(:home),
+    [standing("br", :slow), standing("ce", :suspect)],
+    typing.pair("qu"),
+    1,
+  )
   expect line.focus.is_empty()
   expect line.text.bytes.all(key => "asdfghjklei ".bytes.has(key))
 }
 
 test "a pinned pair is the whole focus, even if only one word has it" {
-  line = compose(lesson.last, [standing("br", :slow)], typing.pair("gz"), 1)
+  line = compose(stock.of(lesson.last), [standing("br", :slow)], typing.pair("gz"), 1)
   expect focus_of(line) == ["gz"] and words_with(line, "zigzag") >= 5
 }
 
 test "every fourth word leaves the focus, to explore" {
-  line = compose(lesson.last, [], typing.pair("br"), each(0..5))
+  line = compose(stock.of(lesson.last), [], typing.pair("br"), each(0..5))
   for at, word in line.text.words().list() { expect word.contains("br") == (at % 4 != 3) }
 }
 
 test "a suspect is checked even when there are weak pairs to spare" {
   weak = ["br", "ce", "um", "ol"].map(letters => standing(letters, :slow))
-  line = compose(lesson.last, weak + [standing("ly", :suspect)], none, each(0..10))
+  line = compose(stock.of(lesson.last), weak + [standing("ly", :suspect)], none, each(0..10))
   expect line.focus.size == 3 and words_with(line, "ly") >= 1
 }
 
@@ -76,6 +81,6 @@ test "a new key is explored, even while old pairs are being drilled" {
   old_pairs = Set.of(Lesson.home.words().flat_map(word => pairs.all_in(word)))
   var standings: List<Standing> = [standing("ed", :slow)]
   for pair in old_pairs { standings.push(standing(pair.letters(), :steady)) }
-  line = compose(:rt, standings, none, each(0..10))
+  line = compose(stock.of(:rt), standings, none, each(0..10))
   expect words_with(line, "r") + words_with(line, "t") >= 1
 }

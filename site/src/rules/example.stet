@@ -7,6 +7,7 @@ import ./lesson
 import ./pairs { Pair }
 import ./profile { Profile }
 import ./review
+import ./stock
 
 const awkward_pairs: List<Text> = ["br", "ce", "ed", "lo", "un", "mi", "wa", "ss", "ly", "op"]
 
@@ -15,8 +16,9 @@ pub const typist = after_lines(30)
 
 fn after_lines(count: Int) -> Profile {
   var learner = Profile { lesson: lesson.last }, hands = Hands { rng: random.new(7) }
+  supply = stock.of(learner.lesson)
   for seed in 0..count {
-    line = composer.compose(learner.lesson, learner.standings(), none, seed)
+    line = composer.compose(supply, learner.standings(), none, seed)
     learner.learn(review.of(hands.type_line(line.text)))
   }
 

@@ -1,7 +1,7 @@
 import json
 import test_tabs { BrowserTab, TabStorageArea, css, open_blank_tab, open_tab, role, wait }
 import ../at_the_page {
-  copy_line, give_text, known_typist, open_with, remove_text, saved_profile, shown_line,
+  copy_line, give_text, known_typist, open_with, remove_text, saved_profile, shown_line, writer,
   type_keys,
 }
 import ../rules/costs { short_text }
@@ -157,4 +157,23 @@ test "a text that can't be saved is still used" {
   give_text(tab, short_text)
   copy_line(tab)
   expect size_shown(tab) == ["100 words, 4 different"] and not is_saved_anywhere(tab, "pizza")
+}
+
+test "Drill works for a pair that only his words have, and stops in either tab if they go" {
+  (tab, other) = (open_with(writer(has_slips: true)), open_tab("/"))
+  expect tab.is_visible("Drill er") and not tab.is_visible("Drill ku")
+  give_text(tab, short_text)
+  for it in [tab, other] {
+    it.click("Drill ku")
+    expect shown_line(it).starts_with("kubernetes kubernetes") and it.is_visible("Stop drilling")
+  }
+
+  if each(true, false) { remove_text(tab) } else { give_text(tab, "so ".repeat(100)) }
+  for it in [tab, other] {
+    expect not it.is_visible("Stop drilling") and not it.is_visible("Drill ku")
+    for _ in 0..5 {
+      expect not shown_line(it).contains("kubernetes")
+      it.click("Another line")
+    }
+  }
 }

@@ -1,5 +1,4 @@
 // The diagram, beside a list of the pairs that most need practice.
-import ../rules/composer
 import ../rules/costs { Usage }
 import ../rules/lesson { Lesson }
 import ../rules/pairs { Pair }
@@ -66,7 +65,7 @@ pub view WeakPairs(taught: Lesson, standings: [Standing], usage: Usage?) {
 }
 
 pub view DrillButton(pair: Pair) {
-  if not session.is_newcomer and composer.can_practice(session.words, pair) {
+  if not session.is_newcomer and session.supply.can_practice(pair) {
     <button
       class="small"
       aria-label="Drill {pair.letters()}"
