@@ -54,7 +54,7 @@ pub live hint: Notice? = if @typing.awaits_enter() and @notice != Notice.not_typ
 fn compose_line() -> Line {
   claim result.lesson == @typist.lesson
 
-  composer.compose(@supply, @typist.standings(), @pinned, Random.below(1 << 30))
+  composer.compose(@supply, @typist.standings(), @pinned, Random.below(1 << 30), usage: @usage)
 }
 
 pub fn next_line() {

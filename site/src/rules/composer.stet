@@ -1,6 +1,7 @@
 // Writes a practice line around the pairs that need it.
 import random { Rng }
 import ./attempt
+import ./costs { Usage }
 import ./lesson { Lesson }
 import ./pairs { Pair }
 import ./records { Standing }
@@ -29,7 +30,13 @@ pub fn Line.is_in_focus(self, at: Int) -> Bool {
   [at, at + 1].any(end => pairs.ending_at(@text, end) is some(pair) and @focus.has(pair))
 }
 
-pub fn compose(supply: Stock, standings: [Standing], pinned: Pair?, seed: Int) -> Line {
+pub fn compose(
+  supply: Stock,
+  standings: [Standing],
+  pinned: Pair?,
+  seed: Int,
+  usage: Usage? = none,
+) -> Line {
   claim result.lesson == supply.lesson
 
   var rng = random.new(seed)
@@ -37,7 +44,7 @@ pub fn compose(supply: Stock, standings: [Standing], pinned: Pair?, seed: Int) -
   focus: List<Pair> = if pinned is some(pair) and supply.can_practice(pair) {
     [pair]
   } else {
-    choose_focus(supply, standings, edit rng)
+    choose_focus(supply, standings, usage, edit rng)
   }
 
   tried = Set.of(standings.map(it => it.pair))
@@ -58,16 +65,17 @@ pub fn compose(supply: Stock, standings: [Standing], pinned: Pair?, seed: Int) -
 
 // Weak pairs come first, but the last place goes to the likeliest suspect. Otherwise a few known
 // weaknesses would keep a worse one from ever being confirmed.
-fn choose_focus(supply: Stock, standings: [Standing], edit rng: Rng) -> List<Pair> {
-  var weak = standings.filter(it => it.is_weak() and supply.can_practice(it.pair))
+fn choose_focus(supply: Stock, standings: [Standing], usage: Usage?, edit rng: Rng) -> List<Pair> {
+  wanted = standings.filter(it => supply.can_practice(it.pair) and usage?.uses_of(it.pair) != 0)
+  var weak = costs.weak_pairs(wanted, usage)
   weak.truncate(pairs_in_the_draw)
 
   var focus = List<Pair>()
-  while rng.weighted(weak.map(it => F64(it.weakness()))) is some(index) {
+  while rng.weighted(weak.map(it => F64(usage?.cost(it) else it.weakness()))) is some(index) {
     focus.push(weak.remove(index).pair)
   }
 
-  suspects = standings.filter(it => it.pace == :suspect and supply.can_practice(it.pair))
+  suspects = wanted.filter(it => it.pace == :suspect)
   if not suspects.is_empty() { focus.truncate(pairs_in_focus - 1) }
   focus.extend(suspects.map(it => it.pair))
   focus.truncate(pairs_in_focus)

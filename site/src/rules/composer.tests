@@ -1,4 +1,6 @@
-import ./records { Pace }
+import ./costs { among_steady, record, short_text, usage_of }
+import ./own_text
+import ./records { Pace, Record }
 import ./typing
 
 fn standing(letters: Str, pace: Pace) -> Standing {
@@ -83,4 +85,44 @@ test "a new key is explored, even while old pairs are being drilled" {
   for pair in old_pairs { standings.push(standing(pair.letters(), :steady)) }
   line = compose(stock.of(:rt), standings, none, each(0..10))
   expect words_with(line, "r") + words_with(line, "t") >= 1
+}
+
+fn lines_for(
+  text: Str,
+  known: [Record],
+  taught: Lesson = lesson.last,
+  pinned: Pair? = none,
+) -> List<Line> {
+  mine = own_text.read(text) catch _ { panic("the text was refused") }
+  (supply, usage) = (stock.of(taught, text: mine), costs.usage_in(mine))
+  standings = records.standings(among_steady(known))
+  List.filled_by(50, seed => compose(supply, standings, pinned, seed, usage: usage))
+}
+
+fn times_in_focus(lines: [Line], letters: Str) -> Int {
+  lines.count(line => line.focus.has(typing.pair(letters)))
+}
+
+test "with a text, the six costliest pairs that can be practiced are drawn, and a costlier more often" {
+  // No line can have "qz", which comes only in a word that he wrote once.
+  text =
+    "the ".repeat(40) + "in ".repeat(20) + "or up we by ".repeat(9) + "so so so qzqzqzqzqzqzqzqz"
+  common = ["th", "in", "or", "up", "we", "by"].map(letters => record(letters, 150))
+  lines = lines_for(text, common + [record("so", 220), record("qz", 900)])
+  expect times_in_focus(lines, "so") == 0 and times_in_focus(lines, "qz") == 0
+  rarer = ["or", "up", "we", "by"].map(letters => times_in_focus(lines, letters))
+  expect rarer.all(times => 0 < times < times_in_focus(lines, "in"))
+  expect times_in_focus(lines, "in") < times_in_focus(lines, "th")
+}
+
+test "a suspect keeps its place, but a pair that his words lack isn't worked on" {
+  weak = ["th", "he", "er", "ot", "oz"].map(letters => record(letters, 150))
+  suspects = [("ly", 400), ("zz", 200)].map(((letters, gap)) => {
+    Record { pair: typing.pair(letters), gaps: [gap] }
+  })
+
+  lines = lines_for(short_text, weak + suspects)
+  expect lines.all(line => line.focus.size == 3 and line.focus[2].letters() == "zz")
+  expect times_in_focus(lines, "oz") == 0 and times_in_focus(lines, "ly") == 0
+  expect lines_for(short_text, [record("oz", 250)]).all(line => line.focus.is_empty())
 }

@@ -177,3 +177,17 @@ test "Drill works for a pair that only his words have, and stops in either tab i
     }
   }
 }
+
+test "no line works on a pair that his words lack, until he presses Drill" {
+  set_time_limit(120s)
+  tab = open_with(writer(has_slips: true))
+  give_text(tab, short_text)
+  for _ in 0..50 {
+    tab.click("Another line")
+    focus = tab.texts(css(".focus .pair"))
+    expect focus.size == 3 and not focus.has("oz")
+  }
+
+  tab.click("Drill oz")
+  expect shown_line(tab).words().list()[..3].sorted() == ["cozy", "dozen", "frozen"]
+}
