@@ -7,8 +7,10 @@ import ./pairs { Pair }
 import ./records { Standing }
 import ./stock { Stock }
 
-// A line ends with the first word that takes it to this length.
+// A line ends with the first word that takes it to this length. Three long words of the typist's
+// own would, but it's the fourth that explores.
 const least_size = 44
+const least_words = 4
 const pairs_in_focus = 3
 
 // The focus is drawn from this many of the weakest pairs, so a stubborn one can't fill every line.
@@ -48,13 +50,23 @@ pub fn compose(
   }
 
   tried = Set.of(standings.map(it => it.pair))
+  offers = List.filled_by(
+    words.size,
+    at => offer_of(words[at], at < supply.own_count, focus, tried, usage),
+  )
   var text = "", used = List<Int>()
-  while text.size < least_size {
+  while text.size < least_size or used.size < least_words {
     // Each word keeps what a Line claims.
     invariant every key in text.bytes { taught.has(key) }
     invariant text.is_empty() or attempt.has_two_letters_at_each_end(text.bytes)
 
-    index = choose_word(words, used, aim_of_word(used.size, focus, tried), edit rng)
+    index = choose_word(
+      offers,
+      used,
+      aim_of_word(used.size, focus),
+      has_text: usage is not none,
+      edit rng,
+    )
     if not text.is_empty() { text.push(' ') }
     text.add(words[index])
     used.push(index)
@@ -82,28 +94,75 @@ fn choose_focus(supply: Stock, standings: [Standing], usage: Usage?, edit rng: R
   focus
 }
 
-// A word either drills one pair, with as much of the rest of the focus as it can, or explores
-// pairs that haven't been tried. Those include all the pairs of a key that's new.
-type Aim = drill(Pair, focus: List<Pair>) | explore(tried: Set<Pair>)
+// What a word would bring to this line. The numbers are counts of its pairs.
+data Offer { word: Str, is_own: Bool, in_focus: Int, untried: Int, untried_in_text: Int }
 
-// The pairs take turns, and every fourth word explores, since new weaknesses have to be found too.
-fn aim_of_word(position: Int, focus: [Pair], tried: Set<Pair>) -> Aim {
-  if focus.is_empty() or position % 4 == 3 { return :explore(tried) }
-  :drill(focus[(position - position / 4) % focus.size], focus)
+fn offer_of(word: Str, is_own: Bool, focus: [Pair], tried: Set<Pair>, usage: Usage?) -> Offer {
+  all = pairs.all_in(word)
+  untried = all.filter(it => not tried.has(it))
+  Offer {
+    word,
+    is_own,
+    in_focus: all.count(it => focus.has(it)),
+    untried: untried.size,
+    untried_in_text: untried.count(it => usage is some(mine) and mine.uses_of(it) > 0),
+  }
 }
 
-fn choose_word(words: [Text], used: [Int], aim: Aim, edit rng: Rng) -> Int {
-  var weights = words.map(word => weight(word, aim))
+// A word either drills one pair, with as much of the rest of the focus as it can, or explores
+// pairs that haven't been tried. Those include all the pairs of a key that's new. With no pair to
+// drill, a word fills the line, and favors those pairs too.
+type Aim = drill(Pair) | explore | fill
+
+// The pairs take turns, and every fourth word explores, since new weaknesses have to be found too.
+fn aim_of_word(position: Int, focus: [Pair]) -> Aim {
+  if position % 4 == 3 { return :explore }
+  if focus.is_empty() { return :fill }
+  :drill(focus[(position - position / 4) % focus.size])
+}
+
+fn choose_word(offers: [Offer], used: [Int], aim: Aim, has_text: Bool, edit rng: Rng) -> Int {
+  var weights = offers.map(offer => weight(offer, aim))
 
   // A word is only likely to be repeated if its pair has no other.
   for index in used { weights[index] /= 1_000_000.0 }
+  if has_text { keep_first_choices(edit weights, offers, used, aim) }
   rng.weighted(weights) else panic("each pair in the focus has a word")
 }
 
-fn weight(word: Str, aim: Aim) -> F64 {
+fn weight(offer: Offer, aim: Aim) -> F64 {
   match aim {
-    :explore(tried) => F64(1 + 20 * pairs.all_in(word).count(it => not tried.has(it)).pow(2))
-    :drill(pair, _) if not word.bytes.contains([pair.from, pair.to]) => 0.0
-    :drill(_, focus) => F64(pairs.all_in(word).count(it => focus.has(it)).pow(4))
+    :explore | :fill => F64(1 + 20 * offer.untried.pow(2))
+    :drill(pair) if not offer.word.bytes.contains([pair.from, pair.to]) => 0.0
+    :drill(_) => F64(offer.in_focus.pow(4))
   }
+}
+
+// Of the words that would serve, this leaves only those of the best rank. Repeats come last.
+fn keep_first_choices(edit weights: [F64], offers: [Offer], used: [Int], aim: Aim) {
+  ranks = List.filled_by(offers.size, at => {
+    offer = offers[at]
+    (
+      weights[at] == 0.0,
+      used.has(at),
+      rank(aim, offer.is_own, offer.untried_in_text > 0, offer.untried > 0),
+    )
+  })
+
+  best = ranks.min()
+  for at, it in ranks {
+    if it != best { weights[at] = 0.0 }
+  }
+}
+
+// Only a word that explores passes over one of his own for a built-in one.
+table rank(aim: Aim, is_own: Bool, has_untried_in_text: Bool, has_untried: Bool) -> Int {
+  :drill(_) | true  | _    | _    => 1
+  :drill(_) | false | _    | _    => 2
+  _         | true  | _    | true => 1
+  :fill     | true  | _    | _    => 2
+  _         | false | true | _    => 3
+  _         | false | _    | true => 4
+  :explore  | true  | _    | _    => 5
+  _         | false | _    | _    => 6
 }

@@ -126,3 +126,85 @@ test "a suspect keeps its place, but a pair that his words lack isn't worked on"
   expect times_in_focus(lines, "oz") == 0 and times_in_focus(lines, "ly") == 0
   expect lines_for(short_text, [record("oz", 250)]).all(line => line.focus.is_empty())
 }
+
+fn words_of(line: Line) -> List<Text> { line.text.words().list().map(word => "{word}") }
+
+fn tried(text: Str) -> List<Record> {
+  Set.of(pairs.all_in(text)).keys().map(pair => Record { pair, tries: [false] })
+}
+
+test "a pair takes his words first, then built-in ones, and only then repeats" {
+  for line in lines_for(short_text, [], pinned: typing.pair("er")) {
+    words = words_of(line)
+    expect words[..2].sorted() == ["kubernetes", "other"] and words[2].contains("er")
+    expect Set.of(words).size == words.size
+  }
+
+  for line in lines_for("zigzags ".repeat(100), [], pinned: typing.pair("gz")) {
+    expect words_of(line)[..2] == ["zigzags", "zigzag"] and words_with(line, "zigzag") >= 4
+  }
+}
+
+test "with enough words of his, a line has no others" {
+  text = "deploy cluster rollback ingress the shard replica token schema cache ".repeat(10)
+  for line in lines_for(text, []) { expect words_of(line).all(word => text.contains("{word} ")) }
+}
+
+test "the untried pairs of his text come first, even if only a built-in word can bring one" {
+  known = "kafka flakes sledge glad shed ".repeat(20)
+  for line in lines_for(known + "fiddle", tried(known)) { expect words_of(line)[0] == "fiddle" }
+  for line in lines_for(known + "gzk", tried(known)) { expect words_of(line)[3] == "zigzag" }
+}
+
+test "once his pairs are all tried, his words still come, and the fourth looks for other pairs" {
+  text = "kafka flakes sledge glad shed ".repeat(20)
+  for line in lines_for(text, tried(text)) {
+    words = words_of(line)
+    expect (words[..3] + words[4..6]).all(word => text.contains(word))
+    expect pairs.all_in(words[3]).any(pair => not text.contains(pair.letters()))
+  }
+
+  // When there's nothing left to look for, that word is his too.
+  for line in lines_for(text, tried(text + lesson.last.words().join(" "))) {
+    expect words_of(line)[..5].all(word => text.contains(word))
+  }
+}
+
+test "a line of his longest words still explores" {
+  text = "aaaaaaaaaaaaaaab aaaaaaaaaaaaaaac aaaaaaaaaaaaaaad ".repeat(34)
+  for line in lines_for(text, tried(text), pinned: typing.pair("aa")) {
+    expect words_of(line).size == 4 and not words_of(line)[3].contains("aa")
+  }
+}
+
+test "whatever the text, a line has only usable or built-in words with the lesson's keys" (
+  taught: Lesson,
+  seed: u32,
+) {
+  set_time_limit(120s)
+  var rng = random.new(seed)
+  keys = "asdfghjkleirtnocumwpybvqxz"
+  made_up = List.filled_by(60, _ => {
+    reach = rng.between(2, 26)
+    List.filled_by(rng.between(2, 16), _ => keys[rng.below(reach)]).utf8_lossy()
+  })
+
+  written = List.filled_by(100, _ => made_up[rng.below(60)])
+  mine = own_text.read(written.join(" "))
+  slow = Set.of(pairs.all_in(written[0])).keys().map(it => record(it.letters(), 200))
+  standings = records.standings(among_steady(slow))
+  line = compose(stock.of(taught, text: mine), standings, none, seed, usage: costs.usage_in(mine))
+  key_counts = [11, 13, 15, 17, 19, 21, 23, 26]
+  expect line.text.bytes.all(key => key == ' ' or keys.bytes[..key_counts[Int(taught)]].has(key))
+  for word in words_of(line) {
+    expect written.count(it => it == word) >= 2 or taught.words().has(word)
+  }
+}
+
+test "with no text, lines are as they were before there were texts" {
+  standings = [standing("br", :slow), standing("ce", :slow), standing("ly", :suspect)]
+  supply = stock.of(lesson.last)
+  expect compose(supply, standings, none, 1).text
+    == "practice bridge really coast balance brick slowly"
+  expect compose(supply, [], none, 1).text == "rain lion mother glasses quickly climate below"
+}

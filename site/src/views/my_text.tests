@@ -5,6 +5,7 @@ import ../at_the_page {
   type_keys,
 }
 import ../rules/costs { short_text }
+import ../rules/lesson
 import ../rules/own_text { odd_line }
 
 with test_tabs
@@ -190,4 +191,33 @@ test "no line works on a pair that his words lack, until he presses Drill" {
 
   tab.click("Drill oz")
   expect shown_line(tab).words().list()[..3].sorted() == ["cozy", "dozen", "frozen"]
+}
+
+const work_text = "flakes sledge kafka kubernetes ".repeat(25) + "jiffies"
+
+test "lines have his words once he has their keys, and never one that came only once" {
+  set_time_limit(120s)
+  tab = open_tab("/")
+  give_text(tab, work_text)
+  words = shown_line(tab).words().list().map(word => "{word}")
+  expect words[..3].sorted() == ["flakes", "kafka", "sledge"]
+  expect words[3..].all(word => lesson.first.words().has(word))
+
+  // B comes with the sixth set of keys.
+  for at, press in List.filled(6, "Add them now") + ["Fewer keys"] {
+    tab.click(press)
+    for _ in 0..3 {
+      expect shown_line(tab).contains("kubernetes") == (at == 5)
+      expect not shown_line(tab).contains("jiffies")
+      tab.click("Another line")
+    }
+  }
+}
+
+test "leaving a letter out of one of his words is one mistake" {
+  set_time_limit(120s)
+  tab = open_tab("/")
+  give_text(tab, work_text)
+  type_keys(tab, shown_line(tab).replace("kafka", each("afka", "kaka", "kafk")) + " ")
+  expect saved_profile(tab).scores.map(it => it.mistakes) == [[:skipped]]
 }
