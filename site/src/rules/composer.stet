@@ -60,13 +60,8 @@ pub fn compose(
     invariant every key in text.bytes { taught.has(key) }
     invariant text.is_empty() or attempt.has_two_letters_at_each_end(text.bytes)
 
-    index = choose_word(
-      offers,
-      used,
-      aim_of_word(used.size, focus),
-      has_text: usage is not none,
-      edit rng,
-    )
+    aim = aim_of_word(used.size, focus)
+    index = choose_word(offers, used, aim, has_text: usage is not none, edit rng)
     if not text.is_empty() { text.push(' ') }
     text.add(words[index])
     used.push(index)
@@ -78,7 +73,8 @@ pub fn compose(
 // Weak pairs come first, but the last place goes to the likeliest suspect. Otherwise a few known
 // weaknesses would keep a worse one from ever being confirmed.
 fn choose_focus(supply: Stock, standings: [Standing], usage: Usage?, edit rng: Rng) -> List<Pair> {
-  wanted = standings.filter(it => supply.can_practice(it.pair) and usage?.uses_of(it.pair) != 0)
+  var wanted = standings.filter(it => supply.can_practice(it.pair))
+  if usage is some(mine) { wanted.retain(it => mine.uses_of(it.pair) > 0) }
   var weak = costs.weak_pairs(wanted, usage)
   weak.truncate(pairs_in_the_draw)
 
@@ -94,16 +90,15 @@ fn choose_focus(supply: Stock, standings: [Standing], usage: Usage?, edit rng: R
   focus
 }
 
-// What a word would bring to this line. The numbers are counts of its pairs.
-data Offer { word: Str, is_own: Bool, in_focus: Int, untried: Int, untried_in_text: Int }
+// What a word would bring to this line. A pair counts each time that it comes.
+data Offer { is_own: Bool, in_focus: List<Pair>, untried: Int, untried_in_text: Int }
 
 fn offer_of(word: Str, is_own: Bool, focus: [Pair], tried: Set<Pair>, usage: Usage?) -> Offer {
   all = pairs.all_in(word)
   untried = all.filter(it => not tried.has(it))
   Offer {
-    word,
     is_own,
-    in_focus: all.count(it => focus.has(it)),
+    in_focus: all.filter(it => focus.has(it)),
     untried: untried.size,
     untried_in_text: untried.count(it => usage is some(mine) and mine.uses_of(it) > 0),
   }
@@ -133,27 +128,26 @@ fn choose_word(offers: [Offer], used: [Int], aim: Aim, has_text: Bool, edit rng:
 fn weight(offer: Offer, aim: Aim) -> F64 {
   match aim {
     :explore | :fill => F64(1 + 20 * offer.untried.pow(2))
-    :drill(pair) if not offer.word.bytes.contains([pair.from, pair.to]) => 0.0
-    :drill(_) => F64(offer.in_focus.pow(4))
+    :drill(pair) => if offer.in_focus.has(pair) { F64(offer.in_focus.size.pow(4)) } else { 0.0 }
   }
 }
 
-// Of the words that would serve, this leaves only those of the best rank. Repeats come last.
+// Of the words that would serve, this leaves only those of the first rank that has any.
 fn keep_first_choices(edit weights: [F64], offers: [Offer], used: [Int], aim: Aim) {
-  ranks = List.filled_by(offers.size, at => {
-    offer = offers[at]
-    (
-      weights[at] == 0.0,
-      used.has(at),
-      rank(aim, offer.is_own, offer.untried_in_text > 0, offer.untried > 0),
-    )
-  })
+  var ranks = offers.map(it => rank(aim, it.is_own, it.untried_in_text > 0, it.untried > 0))
+  for index in used { ranks[index] = rank_of_repeat }
 
-  best = ranks.min()
+  var best = rank_of_repeat
+  for at, it in ranks {
+    if weights[at] > 0.0 { best = min(best, it) }
+  }
+
   for at, it in ranks {
     if it != best { weights[at] = 0.0 }
   }
 }
+
+const rank_of_repeat = 7
 
 // Only a word that explores passes over one of his own for a built-in one.
 table rank(aim: Aim, is_own: Bool, has_untried_in_text: Bool, has_untried: Bool) -> Int {
