@@ -1,4 +1,4 @@
-figure { margin: 0 }
+figure { container-type: inline-size; margin: 0 }
 svg { display: block; width: 100%; overflow: visible }
 
 text {
@@ -7,6 +7,11 @@ text {
   dominant-baseline: central;
   text-transform: uppercase;
   fill: var(--plain);
+}
+
+/* The letters shrink with the keyboard, and would be under 12 pixels. */
+@container (width < 490px) {
+  text { font-size: 26px }
 }
 
 rect { fill: none; stroke: var(--plain); stroke-dasharray: 3 4 }

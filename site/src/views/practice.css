@@ -20,9 +20,10 @@ header { justify-content: end }
 footer { justify-content: space-between; margin-top: 0.9rem; font-size: 0.85rem }
 .news { color: var(--primary-text); font-weight: 600 }
 
-/* The two lines share a font, so that each typed letter is under its original. */
+/* The two lines share a font, so that each typed letter is under its original. It shrinks for a
+   line of very long words, which would wrap while its copy scrolled sideways. */
 #original, #typing {
-  font: clamp(1.05rem, 2.95cqi, 2rem) / 1.6 var(--font-mono);
+  font: clamp(1.05rem, min(2.95cqi, 163cqi / (var(--line-size) + 1)), 2rem) / 1.6 var(--font-mono);
   font-variant-ligatures: none;
   letter-spacing: 0;
 }

@@ -23,7 +23,7 @@ pub fn catch_stray_key(event: KeyEvent) {
 }
 
 pub view Practice() {
-  <section class="practice" aria-label="Practice">
+  <section class="practice" aria-label="Practice" style.--line-size="{session.line.text.size}">
     <header>
       <Focus/>
       <MyText/>
