@@ -25,18 +25,15 @@ text.introduced { fill: var(--foreground) }
 
 .bump { stroke: var(--input); stroke-width: 2; stroke-linecap: round }
 
-/* The pale edge keeps arrows apart where they cross. */
-.arrow {
-  color: var(--slow);
-  filter: drop-shadow(0 0 1px var(--card)) drop-shadow(0 0 0.5px var(--card));
-  transition: opacity 0.2s;
-}
-
+.arrow { color: var(--slow); transition: opacity 0.2s }
 .caught-up { color: var(--quick) }
 .faded { opacity: 0.12 }
-.widest, .shaft { fill: none; stroke: currentColor; transition: stroke-width 0.8s }
+.edge, .widest, .shaft { fill: none; stroke: currentColor; transition: stroke-width 0.8s }
 .widest { opacity: 0.24 }
 .head { fill: currentColor }
+
+/* The pale edge keeps arrows apart where they cross. */
+.edge { stroke: var(--card); stroke-linejoin: round }
 
 figcaption {
   display: flex;

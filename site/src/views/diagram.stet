@@ -27,6 +27,8 @@ pub view Diagram(taught: Lesson, standings: [Standing], usage: Usage?, highlight
           class.faded={@has_highlight and arrow.pair != highlighted}
           data-pair="{arrow.pair.letters()}"
         >
+          <path class="edge" d={arrow.shaft} stroke-width={arrow.width + 4.0}/>
+          <path class="edge" d={arrow.head} stroke-width="3"/>
           <path class="widest" d={arrow.shaft} stroke-width={arrow.widest}/>
           <path class="shaft" d={arrow.shaft} stroke-width={arrow.width}/>
           <path class="head" d={arrow.head}/>
