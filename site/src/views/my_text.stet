@@ -14,12 +14,9 @@ pub view MyText() {
     practice.focus_field()
   }
 
-  <div class="my-text">
-    if session.has_text { <span class="text-size">{size_of(session.my_text)}</span> }
-    <button class="ghost small" on.click={@is_open = true}>
-      <Icon name={icons.file_text}/>"My text"
-    </button>
-  </div>
+  <button class="ghost small" on.click={@is_open = true}>
+    <Icon name={icons.file_text}/>"My text"
+  </button>
   if @is_open { <TextBox on.close={close()}/> }
 }
 
@@ -79,7 +76,7 @@ view TextBox(on.close) {
   </AlertDialog>
 }
 
-fn size_of(text: OwnText) -> Text {
+pub fn size_of(text: OwnText) -> Text {
   "{text.word_count().with_commas()} words, {text.counts.size.with_commas()} different"
 }
 

@@ -15,9 +15,8 @@ header, footer, .keys {
   color: var(--muted-foreground);
 }
 
-header { justify-content: end }
-.focus { margin-right: auto }
-footer { justify-content: space-between; margin-top: 0.9rem; font-size: 0.85rem }
+header, footer { justify-content: space-between }
+footer { margin-top: 0.9rem; font-size: 0.85rem }
 .news { color: var(--primary-text); font-weight: 600 }
 
 /* The two lines share a font, so that each typed letter is under its original. It shrinks for a

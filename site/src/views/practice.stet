@@ -26,16 +26,18 @@ pub view Practice() {
   <section class="practice" aria-label="Practice" style.--line-size="{session.line.text.size}">
     <header>
       <Focus/>
-      <MyText/>
-      <button
-        class="ghost small"
-        on.click={
-          session.next_line()
-          focus_field()
-        }
-      >
-        <Icon name={icons.shuffle}/>"Another line"
-      </button>
+      <div>
+        <MyText/>
+        <button
+          class="ghost small"
+          on.click={
+            session.next_line()
+            focus_field()
+          }
+        >
+          <Icon name={icons.shuffle}/>"Another line"
+        </button>
+      </div>
     </header>
     <Original/>
     <input

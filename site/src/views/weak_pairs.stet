@@ -5,6 +5,7 @@ import ../rules/pairs { Pair }
 import ../rules/records { Standing }
 import ../session
 import ./diagram { Diagram }
+import ./my_text
 import ./practice
 
 pub view WeakPairs(taught: Lesson, standings: [Standing], usage: Usage?) {
@@ -54,7 +55,12 @@ pub view WeakPairs(taught: Lesson, standings: [Standing], usage: Usage?) {
       </ol>
       if usage is some(mine) {
         <p class="total">"All pairs together: {cost_text(mine, mine.total_cost(standings))}"</p>
-      } else if not session.has_text {
+      }
+      if session.has_text {
+        <p class="caption">
+          "Your text has " <span class="text-size">{my_text.size_of(session.my_text)}</span> "."
+        </p>
+      } else {
         <p class="caption">
           "Give something that you wrote under " <i>"My text"</i>
           ", and these will go by the time that they cost you, and lines will use your words."
