@@ -26,6 +26,9 @@ view Page() {
   live shown = if session.is_newcomer { example.typist } else { session.typist }
   live usage = if session.is_newcomer { none } else { session.usage }
 
+  // The page is drawn at every key, and the arrows would be laid out again each time.
+  live standings = @shown.standings()
+
   <main on.keydown={practice.catch_stray_key(event)}>
     <header class="masthead">
       <hgroup>
@@ -35,7 +38,7 @@ view Page() {
       <Totals typist={session.typist}/>
     </header>
     <Practice/>
-    <WeakPairs taught={@shown.lesson} standings={@shown.standings()} usage={@usage}/>
+    <WeakPairs taught={@shown.lesson} standings={@standings} usage={@usage}/>
     if session.last_review is some(line) {
       <LastLine line={line} usual={records.usual_gap(session.typist.records)}/>
     }
