@@ -171,8 +171,10 @@ pub fn toggle_pin(pair: Pair) {
   next_line()
 }
 
+// Neither this nor `remove_text` writes to the saved times, slips, scores or keys.
 pub fn use_text(text: OwnText) {
   claim @line.lesson == @typist.lesson
+  claim before Storage.set(_, key, _) { key != "profile" }
 
   @saved_text.set(text)
   next_line()
@@ -180,6 +182,7 @@ pub fn use_text(text: OwnText) {
 
 pub fn remove_text() {
   claim @line.lesson == @typist.lesson
+  claim before Storage.set(_, key, _) { key != "profile" }
 
   erase_text()
   next_line()

@@ -13,6 +13,8 @@ const ticks_a_ms = 27_720
 pub type Usage { word_count: Int, uses: Map<Pair, Int> }
 
 pub fn usage_in(text: OwnText) -> Usage? {
+  claim (result is none) == text.counts.is_empty()
+
   if text.counts.is_empty() { return none }
   var uses = Map<Pair, Int>()
   for word, count in text.counts {
@@ -26,6 +28,15 @@ pub fn Usage.uses_of(self, pair: Pair) -> Int { @uses.get(pair) else 0 }
 
 // The ticks that a pair loses at each use.
 fn loss(standing: Standing) -> Int {
+  claim if not standing.is_weak() { result == 0 }
+
+  // Nothing is rounded. Both sides are multiplied by the tries, to keep the share whole.
+  spec delay = if standing.pace == :slow { standing.delay } else { 0 }
+  spec slips = if standing.slips >= 2 { standing.slips } else { 0 }
+  claim if 1 <= standing.tries <= 12 {
+    result * standing.tries == (delay * standing.tries + 500 * slips) * ticks_a_ms
+  }
+
   var ticks = 0
   if standing.is_slow() { ticks += standing.delay * ticks_a_ms }
   if standing.is_error_prone() {
@@ -55,6 +66,25 @@ pub fn weak_pairs(standings: [Standing], usage: Usage?) -> List<Standing> {
 
 // The rows of Weakest pairs.
 pub fn listed(standings: [Standing], usage: Usage?) -> List<Standing> {
+  claim result.size == min(standings.count(it => it.is_weak()), 5)
+  claim every row in result { row.is_weak() and standings.has(row) }
+
+  // No pair is above one that costs more,
+  claim if usage is some(mine) {
+    every lower in 0..result.size {
+      every upper in 0..lower { mine.cost(result[upper]) >= mine.cost(result[lower]) }
+    }
+  }
+
+  // or in its place.
+  claim if usage is some(mine) {
+    every it in standings {
+      if it.is_weak() and not result.has(it) {
+        every row in result { mine.cost(row) >= mine.cost(it) }
+      }
+    }
+  }
+
   weak = weak_pairs(standings, usage)
   weak[..min(weak.size, pairs_listed)]
 }

@@ -17,6 +17,8 @@ pub type Refusal = too_long(characters: Int) | too_few(words: Int)
 pub fn OwnText.word_count(self) -> Int { @counts.values().sum(count => Int(count)) }
 
 pub fn read(text: Str) -> OwnText {
+  claim succeeds == (text.char_count() <= 200_000 and words_in(text).size >= 100)
+
   characters = text.char_count()
   if characters > most_characters { fail Refusal.too_long(characters) }
   words = words_in(text)

@@ -95,6 +95,14 @@ pub fn Record.standing(self, usual_gap: Gap?) -> Standing {
   // be.
   claim (result.pace == :slow) == is_mostly_slow(@gaps, usual_gap)
 
+  // What a slow pair loses is its time less the usual one, and is never nothing.
+  claim if result.pace == :slow {
+    result.gap is some(gap)
+      and usual_gap is some(usual)
+      and result.delay == gap - usual
+      and result.delay > 0
+  }
+
   var standing = Standing {
     pair: @pair,
     gap: median(@gaps),

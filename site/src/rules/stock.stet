@@ -11,8 +11,19 @@ pub type Stock {
   // A long text has too many words to search for each pair.
   pairs_in_words: Set<Pair>,
 }
+  claim every word in @words {
+    every key in word.bytes { @lesson.has(key) }
+  }
+  claim every word in @words { word.size >= 2 and not word.bytes.has(' ') }
 
 pub fn of(taught: Lesson, text: OwnText = OwnText {}) -> Stock {
+  claim result.lesson == taught
+
+  // His typos stay out.
+  claim every word in result.words {
+    taught.words().has(word) or any own, count in text.counts { own == word and count >= 2 }
+  }
+
   built_in = taught.words()
   is_built_in = Set.of(built_in)
   var words = List<Text>()
