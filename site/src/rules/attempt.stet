@@ -2,13 +2,15 @@
 import ./alignment { Copying, Spot, Step }
 import ./distance
 import ./events { Event }
+import ./misses { Miss }
 import ./stopwatch { Gap, Stopwatch }
 
 // How far the typing may run past the line's length. It keeps a held key from slowing the page.
 const spare_keys = 20
 
-// A key that's in the text, and the time taken to move there straight from the key before it.
-pub data Stroke { key: u8, gap: Gap? }
+// A key that's in the text, the time taken to move there straight from the key before it, and how
+// many presses came earlier.
+pub data Stroke { key: u8, gap: Gap?, press_number: Int }
 
 // Whether each time in a copy is that of a move which the typist made, between just those two keys.
 pub spec fn has_real_times(strokes: [Stroke], history: [Event]) -> Bool {
@@ -20,7 +22,7 @@ pub spec fn has_real_times(strokes: [Stroke], history: [Event]) -> Bool {
 }
 
 // A mistake, and the copy as far as the key that showed it.
-pub data Erased { step: Step, spot: Spot, culprit_at: Int?, typed: List<u8> }
+pub data Erased { step: Step, spot: Spot, culprit_at: Int?, miss: Miss?, typed: List<u8> }
 
 pub type Attempt {
   pub readonly line: Text,
@@ -78,7 +80,8 @@ pub fn Attempt.press(edit self, key: u8, now_ms: Size) {
   // A key that comes straight after another, with no pause, does get its time.
   claim if old @history.last() is some(:key(_, last)) and 1 <= now_ms - last <= 1500 {
     if 0 < old @strokes.size < @line.size + spare_keys {
-      @strokes == old @strokes + [Stroke { key, gap: now_ms - last }]
+      @strokes
+        == old @strokes + [Stroke { key, gap: now_ms - last, press_number: old @presses.size }]
     }
   }
 
@@ -93,9 +96,10 @@ pub fn Attempt.press(edit self, key: u8, now_ms: Size) {
     @erased_earlier = @erased().filter(it => it.typed != typed)
 
     gap = @stopwatch.lap(now_ms)
+    press_number = @presses.size
     @presses.push(gap)
     came_from_backspace = @before_erasing.take() is not none
-    @strokes.push(Stroke { key, gap: if came_from_backspace { none } else { gap } })
+    @strokes.push(Stroke { key, gap: if came_from_backspace { none } else { gap }, press_number })
   }
 
   @history = proof_only(@history + [Event.key(key, now_ms)])
@@ -120,8 +124,22 @@ fn Attempt.erasable_mistakes(self) -> List<Erased> {
   steps.filter(step => step.is_mistake()).map(step => {
     // A skip has no key of its own, and shows at the next.
     end = step.typed_at + max(step.kind.of_typed, 1)
-    Erased { step, spot: step.spot(steps), culprit_at: step.culprit_at(steps), typed: typed[..end] }
+    Erased {
+      step,
+      spot: step.spot(steps),
+      culprit_at: step.culprit_at(steps),
+      miss: @miss_at(step, steps),
+      typed: typed[..end],
+    }
   })
+}
+
+pub fn Attempt.miss_at(self, step: Step, steps: [Step], is_finished: Bool = false) -> Miss? {
+  typed = @typed()
+  word = try misses.word_missed(Copying { line: @line.bytes, typed, is_finished }, steps, step)
+
+  // A skip at the line's end has no key after it.
+  Miss { word, press_number: @strokes.get(step.typed_at)?.press_number else @presses.size }
 }
 
 // The typist has left, however briefly.

@@ -3,6 +3,7 @@ import ./alignment { Step }
 import ./attempt { Attempt, Erased, Stroke }
 import ./distance
 import ./events { Event }
+import ./misses
 import ./pairs { Letter, Pair }
 import ./stopwatch { Gap }
 
@@ -16,6 +17,8 @@ pub type Review {
   pub readonly erased: List<Step>,
   // Where in the line the keys are that the mistakes count against, whether erased or left in.
   pub readonly culprits_at: List<Int>,
+  // The words that had a mistake, whether erased or left in, with the latest last.
+  pub readonly missed: List<Text>,
   pub readonly words_a_minute: Int?,
   pub readonly history: ProofOnly<List<Event>>,
 }
@@ -75,10 +78,16 @@ pub fn of(attempt: Attempt) -> Review {
     // Two mistakes at one spot are scored as one, but may be of different keys.
     culprits_at: steps.filter_map(it => it.culprit_at(steps))
       + erased.filter_map(it => it.culprit_at),
+    missed: words_missed(attempt, steps),
     steps,
     words_a_minute: words_a_minute(attempt),
     history: attempt.history,
   }
+}
+
+fn words_missed(attempt: Attempt, steps: [Step]) -> List<Text> {
+  left_in = steps.filter_map(it => attempt.miss_at(it, steps, is_finished: true))
+  misses.in_order(attempt.erased().filter_map(it => it.miss) + left_in)
 }
 
 // A mistake that's erased and then made again in the same place is still one mistake.

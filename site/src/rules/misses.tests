@@ -1,0 +1,98 @@
+import random
+import ./lesson
+import ./review
+import ./typing { Slip, attempt_at, with_slip }
+
+pub const case_line = "flash desk ideas shelf glad field sake hedge"
+
+fn missed_in(line: Str, keys: Str) -> Text { review.of(attempt_at(line, keys)).missed.join(" ") }
+
+// The words that are missed if one part of the line is typed as these keys, and the rest rightly.
+fn missed_by(part: Str, keys: Str) -> Text { missed_in(case_line, case_line.replace(part, keys)) }
+
+test missed_by {
+  "desk", "desk"               => ""
+  "desk", "des<<esk"           => ""
+  "desk", "sesk"               => "desk"
+  "desk", "s<desk"             => "desk"
+  "ideas", "idas"              => "ideas"
+  "ideas", "idw<eas"           => "ideas"
+  "ideas", "id eas"            => "ideas"
+  "ideas", "ideass <<"         => "ideas"
+  "flash", "kflash"            => "flash"
+  "hedge", "hedg"              => "hedge"
+  "hedge", "hedgek"            => "hedge"
+  "hedge", "hedgek<"           => "hedge"
+  "glad", "gladk"              => "glad"
+  "glad", "gladk<"             => "glad"
+  "glad", "gladly<<"           => "glad"
+  "glad", "gladdly<<<"         => "glad"
+  "glad", "gladk f<<<"         => "glad"
+  "glad", "kglad"              => "glad"
+  "shelf glad", "shel fglad"   => "shelf"
+  "shelf glad", "shelfg lad"   => "glad"
+  "shelf", "shelfg <<"         => "glad"
+  "shelf glad", "shelfglad"    => ""
+  "shelf glad", "shelfg< glad" => ""
+  "shelf glad", "shelf  glad"  => ""
+  "shelf glad", "shelf  <glad" => ""
+  "shelf glad", "shelfkglad"   => ""
+  "shelf", "shelfkgl<<<"       => ""
+  "shelf glad", "shelfglsd"    => "glad"
+}
+
+test "leaving out a word misses only that one, even if it's mended" {
+  expect missed_by("ideas ", "") == "ideas"
+  expect missed_by("ideas", "shelf g<<<<<<<ideas") == "ideas"
+  expect missed_in("glad shelf she field", "glad she field") == "shelf"
+  expect missed_in("glad sea seal field", "glad seal field") == "sea"
+  expect missed_by("desk", "desk desk") == ""
+}
+
+test "a word that's elsewhere in the copy is still missed" {
+  expect missed_in("desk shelf desk", each("sesk shelf desk", "desk shelf sesk", "desk shelf"))
+    == "desk"
+  expect missed_in("fill hill glad", "hill hilk glad") == "fill hill"
+  expect missed_by("flash desk", "desk flash") == "flash desk"
+}
+
+test "words come once, in the order of their latest misses" {
+  line = "desk shelf sake desk"
+  expect missed_in(line, "sesk shw<elf sakr desk") == "desk shelf sake"
+  expect missed_in(line, "sesk shelf sakr dw<esk") == "sake desk"
+  expect missed_in(line, "desk shw<<<<<<ak shelf sake desk") == "shelf desk"
+}
+
+test "a slip inside any word misses just that word, whether it's left in or erased" (
+  seed: u32,
+  slip: Slip,
+  is_erased: Bool,
+) {
+  var rng = random.new(seed)
+  all = lesson.first.words().filter(word => word.size >= 4)
+  words = List.filled_by(4, _ => all[rng.below(all.size)])
+  index = rng.below(4)
+  word = words[index]
+  var keys = with_slip(word.bytes, slip, rng.below(word.size - 1)).utf8_lossy()
+  if keys == word { return }  // It's a swap of a double letter.
+
+  // A skip may only show at the space.
+  if is_erased { keys = "{keys} " + "<".repeat(keys.size + 1) + word }
+  var typed = copy words
+  typed[index] = keys
+  expect missed_in(words.join(" "), typed.join(" ")) == word
+}
+
+test "leaving out or doubling any space, or leaving out any word, misses no other word" (
+  seed: u32,
+) {
+  var rng = random.new(seed)
+  all = lesson.first.words()
+  words = List.filled_by(5, _ => all[rng.below(all.size)])
+  line = words.join(" ")
+  for at in 1..4 {
+    (before, after) = (words[..at].join(" "), words[at..].join(" "))
+    expect missed_in(line, before + after) == "" and missed_in(line, "{before}  {after}") == ""
+    expect missed_in(line, (words[..at] + words[at + 1..]).join(" ")) == words[at]
+  }
+}
