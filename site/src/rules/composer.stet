@@ -1,5 +1,6 @@
 // Writes a practice line around the pairs that need it.
 import random { Rng }
+import ./again { Again }
 import ./attempt
 import ./costs { Usage }
 import ./lesson { Lesson }
@@ -20,6 +21,8 @@ pub type Line {
   pub readonly text: Text,
   pub readonly lesson: Lesson,
   pub readonly focus: List<Pair>,
+  // The missed words that it begins with.
+  pub readonly again: List<Text>,
 }
   claim every key in @text.bytes { @lesson.has(key) }
   claim @text.size >= 44
@@ -38,6 +41,7 @@ pub fn compose(
   pinned: Pair?,
   seed: Int,
   usage: Usage? = none,
+  missed: Again = Again(),
 ) -> Line {
   claim result.lesson == supply.lesson
 
@@ -54,20 +58,35 @@ pub fn compose(
     words.size,
     at => offer_of(words[at], at < supply.own_count, focus, tried, usage),
   )
+
+  // A missed word waits if its keys have been taken away.
+  returning = missed.words.filter_map(word => words.find(word))
   var text = "", used = List<Int>()
   while text.size < least_size or used.size < least_words {
     // Each word keeps what a Line claims.
     invariant every key in text.bytes { taught.has(key) }
     invariant text.is_empty() or attempt.has_two_letters_at_each_end(text.bytes)
 
-    aim = aim_of_word(used.size, focus)
-    index = choose_word(offers, used, aim, has_text: usage is not none, edit rng)
+    index = if used.size < returning.size {
+      returning[used.size]
+    } else {
+      aim = aim_of_word(used.size, returning.size, focus)
+      choose_word(offers, used, aim, has_text: usage is not none, edit rng)
+    }
+
     if not text.is_empty() { text.push(' ') }
     text.add(words[index])
     used.push(index)
   }
 
-  Line { text, lesson: taught, focus }
+  // The missed words may have left a pair no room.
+  in_line = pairs.all_in(text)
+  Line {
+    text,
+    lesson: taught,
+    focus: focus.filter(it => in_line.has(it)),
+    again: returning.map(at => words[at]),
+  }
 }
 
 // Weak pairs come first, but the last place goes to the likeliest suspect. Otherwise a few known
@@ -109,11 +128,12 @@ fn offer_of(word: Str, is_own: Bool, focus: [Pair], tried: Set<Pair>, usage: Usa
 // drill, a word fills the line, and favors those pairs too.
 type Aim = drill(Pair) | explore | fill
 
-// The pairs take turns, and every fourth word explores, since new weaknesses have to be found too.
-fn aim_of_word(position: Int, focus: [Pair]) -> Aim {
+// After the missed words the pairs take turns, and every fourth word explores, since new weaknesses
+// have to be found too.
+fn aim_of_word(position: Int, missed_count: Int, focus: [Pair]) -> Aim {
   if position % 4 == 3 { return :explore }
   if focus.is_empty() { return :fill }
-  :drill(focus[(position - position / 4) % focus.size])
+  :drill(focus[(position - missed_count - position / 4) % focus.size])
 }
 
 fn choose_word(offers: [Offer], used: [Int], aim: Aim, has_text: Bool, edit rng: Rng) -> Int {

@@ -1,3 +1,4 @@
+import ./again { after_missing }
 import ./costs { among_steady, record, short_text, usage_of }
 import ./own_text
 import ./records { Pace, Record }
@@ -92,11 +93,12 @@ fn lines_for(
   known: [Record],
   taught: Lesson = lesson.last,
   pinned: Pair? = none,
+  missed: Again = Again(),
 ) -> List<Line> {
   mine = own_text.read(text) catch _ { panic("the text was refused") }
   (supply, usage) = (stock.of(taught, text: mine), costs.usage_in(mine))
   standings = records.standings(among_steady(known))
-  List.filled_by(50, seed => compose(supply, standings, pinned, seed, usage: usage))
+  List.filled_by(50, seed => compose(supply, standings, pinned, seed, usage: usage, missed: missed))
 }
 
 fn times_in_focus(lines: [Line], letters: Str) -> Int {
@@ -207,4 +209,53 @@ test "with no text, lines are as they were before there were texts" {
   expect compose(supply, standings, none, 1).text
     == "practice bridge really coast balance brick slowly"
   expect compose(supply, [], none, 1).text == "rain lion mother glasses quickly climate below"
+}
+
+test "missed words begin a line, come once in it, and make it no longer than it could be" (
+  seed: u32,
+) {
+  standings = [standing("br", :slow), standing("ce", :slow), standing("um", :slow)]
+  supply = stock.of(lesson.last)
+  longest = supply.words.filter(word => word.size == 9)
+  choices: List<List<Text>> = [["desk"], ["shelf", "sake"], longest[..2]]
+  for due in choices {
+    line = compose(supply, standings, none, seed, missed: after_missing(due))
+    expect line.again == due and words_of(line)[..due.size] == due
+    expect due.all(word => words_of(line).count(it => it == word) == 1)
+    expect 44 <= line.text.size <= 53
+    expect line.focus.size >= 2 and line.focus.all(pair => line.text.contains(pair.letters()))
+  }
+}
+
+test "a drill goes on after the missed words, and the fourth word still explores" {
+  due: List<Text> = if each(true, false) { ["desk"] } else { ["desk", "shelf"] }
+
+  // Only "zigzag" has this pair, so a word that explores won't have it by chance.
+  line =
+    compose(stock.of(lesson.last), [], typing.pair("gz"), each(0..5), missed: after_missing(due))
+  expect line.again == due and focus_of(line) == ["gz"]
+  for at, word in words_of(line) {
+    expect word.contains("gz") == (at >= due.size and at % 4 != 3)
+  }
+}
+
+test "after two of the longest missed words, a line only names the pairs that it has room for" {
+  due: List<Text> = ["aaaaaaaaaaaaaaaa", "bbbbbbbbbbbbbbbb"]
+  others: List<Text> = [
+    "cccccccccccccccc", "dddddddddddddddd", "eeeeeeeeeeeeeeee", "ffffffffffffffff",
+  ]
+  weak = ["cc", "dd", "ee"].map(letters => record(letters, 150))
+  for line in lines_for(
+    "{(due + others).join(" ")} ".repeat(20),
+    weak,
+    missed: after_missing(due),
+  ) {
+    expect words_of(line)[..2] == due and line.text.size == 67
+    expect focus_of(line) == [words_of(line)[2].first_bytes(2)]
+  }
+}
+
+test "a missed word is left out while the lesson lacks its keys" {
+  line = compose(stock.of(:home), [], none, 1, missed: after_missing(["zoo", "desk"]))
+  expect line.again == ["desk"] and line.text.starts_with("desk ") and not line.text.contains("zoo")
 }

@@ -124,6 +124,8 @@ pub fn Review.accuracy(self) -> Int { max(@line.size - @mistakes().size, 0) * 10
 
 pub fn Review.is_useful(self) -> Bool { @accuracy() >= least_useful_accuracy }
 
+pub fn Review.has_word(self, word: Str) -> Bool { @line.words().list().any(it => it == word) }
+
 // Whether the typist went straight from this pair's first key to its second, in just this time.
 pub spec fn Review.has_move(self, pair: Pair, gap: Int) -> Bool {
   events.has_move(@history, pair.from, pair.to, gap)
