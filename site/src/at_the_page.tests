@@ -1,6 +1,6 @@
 // Helpers for the page's tests.
 import json
-import test_tabs { BrowserTab, css, open_blank_tab, wait }
+import test_tabs { BrowserTab, TabStorageArea, css, open_blank_tab, wait }
 import ./rules/costs { among_steady, record }
 import ./rules/profile { Profile }
 import ./rules/records { Record }
@@ -43,6 +43,12 @@ pub fn open_with(typist: Profile) -> BrowserTab {
 pub fn saved_profile(tab: BrowserTab) -> Profile {
   text = tab.stored(:local, "profile") else return Profile {}
   json.try_decode<Profile>(text) else panic("the saved profile can't be read")
+}
+
+pub fn is_saved_anywhere(tab: BrowserTab, word: Str) -> Bool {
+  TabStorageArea.all.any(area => {
+    tab.stored_keys(area).any(key => tab.stored(area, key)?.contains(word) == true)
+  })
 }
 
 pub fn give_text(tab: BrowserTab, text: Str) {

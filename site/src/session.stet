@@ -1,5 +1,6 @@
 // The page's state: the saved profile and text, and the line that's being typed.
 import storage
+import ./rules/again { Again }
 import ./rules/attempt { Attempt }
 import ./rules/composer { Line }
 import ./rules/costs
@@ -15,7 +16,7 @@ live saved = storage.slot("profile", Profile {}, on.outside_change: follow_other
 
 // The text has a slot of its own, so that changing it can't touch the profile, and a line's end
 // doesn't have to save it again.
-live saved_text = storage.slot("text", OwnText {}, on.outside_change: next_line())
+live saved_text = storage.slot("text", OwnText {}, on.outside_change: start_afresh())
 pub live my_text = @saved_text.value
 pub live has_text = not @my_text.counts.is_empty()
 pub live usage = costs.usage_in(@my_text)
@@ -28,6 +29,7 @@ live taught = @typist.lesson
 pub live supply = stock.of(@taught, text: @my_text)
 
 pub var pinned: Pair? = none
+var missed = Again()
 pub var line = compose_line()
 pub var typing = Attempt(@line.text)
 pub live copy_text = @typing.typed().utf8_lossy()
@@ -54,7 +56,7 @@ pub live hint: Notice? = if @typing.awaits_enter() and @notice != Notice.not_typ
 fn compose_line() -> Line {
   claim result.lesson == @typist.lesson
 
-  composer.compose(@supply, @typist.standings(), @pinned, Random.below(1 << 30), usage: @usage)
+  composer.compose(@supply, @typist.standings(), @pinned, Random.below(1 << 30), usage: @usage, missed: @missed)
 }
 
 pub fn next_line() {
@@ -63,6 +65,12 @@ pub fn next_line() {
   @line = compose_line()
   if @pinned is some(pair) and not @line.focus.has(pair) { @pinned = none }
   start_over()
+}
+
+// A new line, with no missed words.
+fn start_afresh() {
+  @missed = Again()
+  next_line()
 }
 
 pub fn start_over() {
@@ -132,6 +140,7 @@ pub fn press_enter() {
 fn finish(ended: Attempt) {
   finished = review.of(ended)
   lesson_before = @line.lesson
+  @missed.learn(finished)
   save_and_go_on(finished)
   if not finished.is_useful() { @notice = :too_different }
   if Int(@line.lesson) > Int(lesson_before) { @notice = :new_keys(@line.lesson) }
@@ -177,7 +186,7 @@ pub fn use_text(text: OwnText) {
   claim before Storage.set(_, key, _) { key != "profile" }
 
   @saved_text.set(text)
-  next_line()
+  start_afresh()
 }
 
 pub fn remove_text() {
@@ -185,7 +194,7 @@ pub fn remove_text() {
   claim before Storage.set(_, key, _) { key != "profile" }
 
   erase_text()
-  next_line()
+  start_afresh()
 }
 
 fn erase_text() {
@@ -203,13 +212,15 @@ pub fn forget() {
   @pinned = none
   @last_review = none
   @has_typed = false
-  next_line()
+  start_afresh()
 }
 
 // If another tab takes keys away, this one's line may have some of them.
 fn follow_other_tab() {
   claim every key in @line.text.bytes { @typist.lesson.has(key) }
 
+  // A word is only missed in a line that's recorded, so with none the other tab has forgotten.
+  if @typist.lines_typed == 0 and not @missed.words.is_empty() { return start_afresh() }
   if Int(@typist.lesson) < Int(@line.lesson) { next_line() }
 }
 

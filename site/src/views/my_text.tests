@@ -1,8 +1,8 @@
 import json
-import test_tabs { BrowserTab, TabStorageArea, css, open_blank_tab, open_tab, role, wait }
+import test_tabs { BrowserTab, css, open_blank_tab, open_tab, role, wait }
 import ../at_the_page {
   copy_line, give_text, known_typist, open_with, remove_text, saved_profile, shown_line, writer,
-  type_keys,
+  type_keys, is_saved_anywhere,
 }
 import ../rules/costs { short_text }
 import ../rules/lesson
@@ -13,12 +13,6 @@ with test_tabs
 const box = "Something that you wrote"
 
 fn size_shown(tab: BrowserTab) -> List<Text> { tab.texts(css(".text-size")) }
-
-fn is_saved_anywhere(tab: BrowserTab, word: Str) -> Bool {
-  TabStorageArea.all.any(area => {
-    tab.stored_keys(area).any(key => tab.stored(area, key)?.contains(word) == true)
-  })
-}
 
 test "a text that's too short or too long is refused, and only a good one's words are saved" {
   set_time_limit(120s)

@@ -7,7 +7,7 @@
   box-shadow: 0 12px 30px -22px rgb(60 30 10 / 0.5);
 }
 
-header, footer, .keys {
+header, footer, .keys, .aims {
   display: flex;
   flex-wrap: wrap;
   align-items: center;
@@ -17,6 +17,8 @@ header, footer, .keys {
 
 header, footer { justify-content: space-between }
 footer { margin-top: 0.9rem; font-size: 0.85rem }
+.aims { column-gap: 1.2rem }
+.again b { font: 600 1rem var(--font-mono); font-variant-ligatures: none; color: var(--ink) }
 .news { color: var(--primary-text); font-weight: 600 }
 
 /* The two lines share a font, so that each typed letter is under its original. It shrinks for a

@@ -25,7 +25,12 @@ pub fn catch_stray_key(event: KeyEvent) {
 pub view Practice() {
   <section class="practice" aria-label="Practice" style.--line-size="{session.line.text.size}">
     <header>
-      <Focus/>
+      <div class="aims">
+        <Focus/>
+        if not session.line.again.is_empty() {
+          <p class="again">"Again: " <b>{session.line.again.join(" ")}</b></p>
+        }
+      </div>
       <div>
         <MyText/>
         <button
