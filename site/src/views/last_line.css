@@ -12,6 +12,8 @@ small { margin-left: 0.6rem }
   white-space: pre;
 }
 
+/* This only wraps if added keys have made it wider than the page. */
+.word { display: flex; flex-wrap: wrap }
 .step { display: grid; grid-template-rows: 2.5rem 1.3em 1.3em; min-width: 1ch }
 .mistake .due { background: var(--destructive-soft) }
 .mistake .got { color: var(--destructive); background: var(--destructive-soft) }

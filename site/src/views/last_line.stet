@@ -38,31 +38,52 @@ pub view LastLine(line: Review, usual: Gap?) {
       <small class="muted">"Each bar is the time from one letter to the next."</small>
     </header>
     <div class="strip" aria-hidden="true">
-      for index, step in line.steps key index {
-        erased = line.erased_at(step)
-        <div class="step" class.mistake={step.is_mistake()} class.retyped={not erased.is_empty()}>
-          <span class="time">
-            if line.timing_at(index) is some(timing) and usual is some(pace) {
-              lag = records.lag(timing.gap, pace)
-              <i
-                class.lagging={lag >= records.slow_lag}
-                style.height="{min((100 + lag) / 3, 100)}%"
-                data-tip={timing_text(timing)}
-              ></i>
-            }
-          </span>
-          <span class="due">{due(line, step)}</span>
-          if step.is_mistake() { <span class="got">{got(line, step)}</span> }
-          for at, mistake in erased key at {
-            <span class="erased" data-tip={erased_text(mistake)}>
-              <Icon name={icons.delete}/>
-            </span>
-          }
+      for number, word in steps_by_word(line) key number {
+        <div class="word">
+          for index in word key index { <Column line={line} index={index} usual={usual}/> }
         </div>
       }
     </div>
     <InWords line={line}/>
   </section>
+}
+
+// The positions of each word's steps, with the space after it. The strip wraps between these.
+fn steps_by_word(line: Review) -> List<List<Size>> {
+  var words: List<List<Size>> = [[]]
+  for index, step in line.steps {
+    // A space that's swapped with a word's first letter has to stay with that letter.
+    if step.kind == :swapped and due(line, step).starts_with(" ") { words.push([]) }
+    words[words.size - 1].push(index)
+    if due(line, step).ends_with(" ") { words.push([]) }
+  }
+
+  words
+}
+
+view Column(line: Review, index: Size, usual: Gap?) {
+  step = line.steps[index]
+  erased = line.erased_at(step)
+
+  <div class="step" class.mistake={step.is_mistake()} class.retyped={not erased.is_empty()}>
+    <span class="time">
+      if line.timing_at(index) is some(timing) and usual is some(pace) {
+        lag = records.lag(timing.gap, pace)
+        <i
+          class.lagging={lag >= records.slow_lag}
+          style.height="{min((100 + lag) / 3, 100)}%"
+          data-tip={timing_text(timing)}
+        ></i>
+      }
+    </span>
+    <span class="due">{due(line, step)}</span>
+    if step.is_mistake() { <span class="got">{got(line, step)}</span> }
+    for at, mistake in erased key at {
+      <span class="erased" data-tip={erased_text(mistake)}>
+        <Icon name={icons.delete}/>
+      </span>
+    }
+  </div>
 }
 
 // What the strip's tooltips say, for someone with no mouse.

@@ -1,5 +1,13 @@
 import test_tabs { css, open_tab, wait }
 import ../at_the_page { shown_line, style_of, type_keys }
+import ../rules/review
+import ../rules/typing { attempt_at }
+
+// The selector of a character's column, if no mistake has shifted it.
+fn step_at(line: [u8], at: Int) -> Text {
+  start = (line[..at].find_last(' ') else -1) + 1
+  ".word:nth-child({line[..at].count(key => key == ' ') + 1}) .step:nth-child({at - start + 1})"
+}
 
 test "the last line shows its mistake and its slow movement" with test_tabs {
   tab = open_tab("/")
@@ -34,11 +42,38 @@ test "an erased mistake and one that's left in are each marked in their own way"
 
   expect tab.texts(css(".verdict li"))[2..] == ["2 × wrong key", "You erased 1 of these."]
   expect tab.count(css(".strip .erased")) == 1 and tab.count(css(".strip .mistake")) == 1
-  expect tab.texts(css(".step.mistake:nth-child({left + 1}) .got")) == ["1"]
-  place = ".step.retyped:nth-child({erased + 1})"
+  expect tab.texts(css("{step_at(line, left)}.mistake .got")) == ["1"]
+  place = "{step_at(line, erased)}.retyped"
   expect tab.attribute(css("{place} .erased"), "data-tip") == "wrong key, erased"
 
   // The sign fits under its letter, and doesn't spread the line.
   sign = tab.bounding_box(css("{place} .erased"))
-  expect (sign.width - tab.bounding_box(css(".step:first-child")).width).abs() < 1.0
+  expect (sign.width - tab.bounding_box(css(step_at(line, 0))).width).abs() < 1.0
+}
+
+// The line, with a bar wherever the strip may wrap.
+fn breaks(keys: Str) -> Text {
+  line = review.of(attempt_at("the field is", keys))
+  steps_by_word(line)
+    .map(word => word.map(index => due(line, line.steps[index])).join(""))
+    .join("|")
+}
+
+test breaks {
+  "the field is"   => "the |field |is"
+  "thefield  is"   => "the |field |is"
+  "thek kfield is" => "the |field |is"
+  "the fi eld is"  => "the |field |is"
+  "th efieldi s"   => "the |field| is"
+}
+
+test "on a phone, the last line wraps only between words" with test_tabs {
+  set_time_limit(120s)
+  tab = open_tab("/")
+  tab.resize(390, 800)
+  line = shown_line(tab).bytes
+  type_keys(tab, concat([line, " "]))
+  tops = List.filled_by(line.size, at => tab.bounding_box(css(step_at(line, at))).y)
+  for at in 1..line.size { expect tops[at] == tops[at - 1] or line[at - 1] == ' ' }
+  expect tops[line.size - 1] > tops[0] and not tab.overflows_horizontally(css("html"))
 }
