@@ -55,7 +55,12 @@ def give(tab, text, words):
     tab.expect("document.activeElement.id", "typing")
 
 
-def type_lines(tab):
+def with_last_two_missed(line):
+    words = line.split()
+    return " ".join(words[:-2] + ["1" + word[1:] for word in words[-2:]])
+
+
+def type_lines(tab, has_misses=False):
     """Returns the milliseconds from a key to its frame, inside a line and at its end."""
     tab.evaluate("""
         onkeydown = () => {
@@ -67,7 +72,7 @@ def type_lines(tab):
     inside, at_end = [], []
     for _ in range(3):
         line = tab.evaluate("original.textContent")
-        for at, key in enumerate(line + " "):
+        for at, key in enumerate((with_last_two_missed(line) if has_misses else line) + " "):
             tab.press(key)
             drawn = tab.call("Runtime.evaluate", expression="drawn", awaitPromise=True)
             (inside if at < len(line) else at_end).append(drawn["result"]["value"])
@@ -85,9 +90,10 @@ def check_speed(tab):
     # Words of four letters are the most that there can be.
     for sizes in [range(2, 17), [4]]:
         give(tab, *made_up_text(sizes))
-        key, end = type_lines(tab)
-        print(f"{sizes}: a key takes {key:.0f} ms, and the next line {end:.0f}")
-        assert key <= key_before + 1000 / 60 and end <= 250, (key_before, key, end)
+        for has_misses in [False, True]:
+            key, end = type_lines(tab, has_misses)
+            print(f"{sizes}, {has_misses=}: a key takes {key:.0f} ms, and the next line {end:.0f}")
+            assert key <= key_before + 1000 / 60 and end <= 250, (key_before, key, end)
 
 
 ROWS_OF_EACH_WORD = """
@@ -101,8 +107,41 @@ ROWS_OF_EACH_WORD = """
 """
 
 
-def check_fit(tab):
-    give(tab, *made_up_text([16]))
+# For each word of the last line, how many rows its letters are on.
+ROWS_IN_LAST_LINE = """
+    var rows = [new Set()]
+    for (const letter of document.querySelectorAll('.strip .due')) {
+      if (letter.textContent == ' ') rows.push(new Set())
+      else rows.at(-1).add(letter.getBoundingClientRect().top)
+    }
+    rows.map(it => it.size)
+"""
+
+# Whether each word after "Again" is in one piece, and inside the card.
+AGAIN_IS_WHOLE = """
+    var range = new Range(), room = original.getBoundingClientRect()
+    range.selectNodeContents(document.querySelector('.again b'))
+    var boxes = [...range.getClientRects()].filter(it => it.width > 20)
+    boxes.length <= 2 && boxes.every(it => it.left >= room.left && it.right <= room.right && it.bottom <= room.top)
+"""
+
+
+def miss_two_words(tab):
+    """Ends a line that's been typed rightly, and misses two words of the next."""
+    tab.press(" ")
+    tab.expect("typing.value", "")
+    assert tab.evaluate("document.querySelectorAll('.focus .pair').length") == 3
+    missed = tab.evaluate("original.textContent").split()[-2:]
+    for key in with_last_two_missed(tab.evaluate("original.textContent")) + " ":
+        tab.press(key)
+
+    tab.expect("document.querySelector('.again')?.textContent", "Again: " + " ".join(missed))
+    line = tab.evaluate("original.textContent")
+    named = tab.evaluate("[...document.querySelectorAll('.focus .pair')].map(it => it.textContent)")
+    assert line.split()[:2] == missed and named and all(pair in line for pair in named), (line, named)
+
+
+def check_fit(tab, has_again=False):
     line = tab.evaluate("original.textContent")
     assert len(line) == 67, line
     for key in line:
@@ -116,6 +155,8 @@ def check_fit(tab):
         assert tab.evaluate("document.documentElement.scrollWidth <= document.documentElement.clientWidth")
         letter = "var key = document.querySelector('figure text'); key.getScreenCTM().a * parseFloat(getComputedStyle(key).fontSize)"
         assert tab.evaluate(letter) >= 12, (width, tab.evaluate(letter))
+        assert set(tab.evaluate(ROWS_IN_LAST_LINE)) == {1}, width
+        assert not has_again or tab.evaluate(AGAIN_IS_WHOLE), width
 
     # Where there's room, the line is one row and all of its copy shows under it.
     assert rows == [rows[0]] * 4 and tab.evaluate("typing.scrollWidth <= typing.clientWidth"), rows
@@ -123,4 +164,7 @@ def check_fit(tab):
 
 with open_site() as tab:
     check_speed(tab)
+    give(tab, *made_up_text([16]))
     check_fit(tab)
+    miss_two_words(tab)
+    check_fit(tab, has_again=True)

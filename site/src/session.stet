@@ -56,7 +56,14 @@ pub live hint: Notice? = if @typing.awaits_enter() and @notice != Notice.not_typ
 fn compose_line() -> Line {
   claim result.lesson == @typist.lesson
 
-  composer.compose(@supply, @typist.standings(), @pinned, Random.below(1 << 30), usage: @usage, missed: @missed)
+  composer.compose(
+    @supply,
+    @typist.standings(),
+    @pinned,
+    Random.below(1 << 30),
+    usage: @usage,
+    missed: @missed,
+  )
 }
 
 pub fn next_line() {
