@@ -39,6 +39,8 @@ pub var last_review: Review? = none
 // after every event, which covers any that's added later.
 tested claim @typing.line == @line.text and @line.text.bytes.all(key => @typist.lesson.has(key))
 
+tested claim @line.again.all(word => @missed.words.has(word))
+
 // The example goes at the first key, and doesn't come back if that's erased.
 var has_typed = false
 pub live is_newcomer = @typist.lines_typed == 0 and not @has_typed
@@ -55,6 +57,7 @@ pub live hint: Notice? = if @typing.awaits_enter() and @notice != Notice.not_typ
 
 fn compose_line() -> Line {
   claim result.lesson == @typist.lesson
+  claim every word in result.again { @missed.words.has(word) }
 
   composer.compose(
     @supply,
@@ -76,6 +79,8 @@ pub fn next_line() {
 
 // A new line, with no missed words.
 fn start_afresh() {
+  claim @missed.words.is_empty() and @line.again.is_empty()
+
   @missed = Again()
   next_line()
 }
@@ -190,6 +195,7 @@ pub fn toggle_pin(pair: Pair) {
 // Neither this nor `remove_text` writes to the saved times, slips, scores or keys.
 pub fn use_text(text: OwnText) {
   claim @line.lesson == @typist.lesson
+  claim @missed.words.is_empty() and @line.again.is_empty()
   claim before Storage.set(_, key, _) { key != "profile" }
 
   @saved_text.set(text)
@@ -198,6 +204,7 @@ pub fn use_text(text: OwnText) {
 
 pub fn remove_text() {
   claim @line.lesson == @typist.lesson
+  claim @missed.words.is_empty() and @line.again.is_empty()
   claim before Storage.set(_, key, _) { key != "profile" }
 
   erase_text()
@@ -213,6 +220,7 @@ fn erase_text() {
 
 pub fn forget() {
   claim @line.lesson == @typist.lesson
+  claim @missed.words.is_empty() and @line.again.is_empty()
 
   @saved.set(Profile {})
   erase_text()

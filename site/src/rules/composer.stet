@@ -25,10 +25,24 @@ pub type Line {
   pub readonly again: List<Text>,
 }
   claim every key in @text.bytes { @lesson.has(key) }
-  claim @text.size >= 44
+  claim 44 <= @text.size <= 67
+  claim every pair in @focus {
+    any at in 1..@text.size { pairs.ending_at(@text, at) == pair }
+  }
+  claim match @again {
+    [] => true
+    [only] => @text.starts_with("{only} ")
+    [first, second] => @text.starts_with("{first} {second} ")
+    else => false
+  }
   // A space before the first letter is ignored, and one after the last ends the line. So if a word
   // at either end had just one letter, skipping it would go wrong.
   claim attempt.has_two_letters_at_each_end(@text.bytes)
+
+// The proofs about the page's line need to see that there can be one.
+pub spec fn sample_line() -> Line {
+  Line { text: "flash desk ideas shelf glad field sake hedge", lesson: :home, focus: [], again: [] }
+}
 
 // Whether the letter at this position is half of a pair that the line works on.
 pub fn Line.is_in_focus(self, at: Int) -> Bool {
@@ -44,6 +58,7 @@ pub fn compose(
   missed: Again = Again(),
 ) -> Line {
   claim result.lesson == supply.lesson
+  claim result.again == missed.words.filter(word => supply.words.has(word))
 
   var rng = random.new(seed)
   (taught, words) = (supply.lesson, supply.words)
@@ -66,6 +81,20 @@ pub fn compose(
     // Each word keeps what a Line claims.
     invariant every key in text.bytes { taught.has(key) }
     invariant text.is_empty() or attempt.has_two_letters_at_each_end(text.bytes)
+    invariant text.size <= 67
+      and (if used.is_empty() { text.is_empty() } else { text.size < 17 * used.size })
+    invariant if returning.size >= 1 and used.size == 1 { text == words[returning[0]] }
+    invariant if returning.size >= 1 and used.size > 1 {
+      text.starts_with("{words[returning[0]]} ")
+    }
+
+    invariant if returning.size == 2 and used.size == 2 {
+      text == "{words[returning[0]]} {words[returning[1]]}"
+    }
+
+    invariant if returning.size == 2 and used.size > 2 {
+      text.starts_with("{words[returning[0]]} {words[returning[1]]} ")
+    }
 
     index = if used.size < returning.size {
       returning[used.size]

@@ -24,20 +24,20 @@ pub fn Lesson.has(self, key: u8) -> Bool {
 }
 
 // The claims on a Line say why a word such as "a" won't do.
-type Word = Text where it.size >= 2 and not it.bytes.has(' ')
+type Word = Text where 2 <= it.size <= 16 and not it.bytes.has(' ')
 
 const word_list: [u8] = embed "words.txt"
 
 const vocabulary: List<Word> = word_list.words()
   .list()
-  .map(word => Word.of(word.utf8_lossy()) else panic("a word needs two letters"))
+  .map(word => Word.of(word.utf8_lossy()) else panic("a word needs 2 to 16 letters"))
 
 pub fn Lesson.words(self) -> List<Text> {
   claim every word in result {
     every key in word.bytes { @has(key) }
   }
 
-  claim every word in result { word.size >= 2 and not word.bytes.has(' ') }
+  claim every word in result { 2 <= word.size <= 16 and not word.bytes.has(' ') }
 
   vocabulary.filter(word => word.bytes.all(key => @has(key)))
 }

@@ -66,6 +66,12 @@ fn word_at(line: [u8], start: Int) -> Text { line[start..].cut(' ').0.utf8_lossy
 
 // Each word once, in the order of its latest miss.
 pub fn in_order(misses: [Miss]) -> List<Text> {
+  claim every word in result {
+    any miss in misses { miss.word == word }
+  }
+
+  claim every miss in misses { result.has(miss.word) }
+
   var words = List<Text>()
   for miss in misses.sorted_by(it => it.press_number) {
     words.retain(it => it != miss.word)

@@ -36,6 +36,11 @@ pub fn of(attempt: Attempt) -> Review {
     result.accuracy() == 100 and result.mistakes().is_empty()
   }
 
+  // A line with no mistake, erased or left in, misses no word.
+  claim if attempt.erased().is_empty() and result.steps.all(step => not step.is_mistake()) {
+    result.missed.is_empty()
+  }
+
   // If none was erased, the mistakes are the fewest that explain the copy.
   claim if attempt.has_erased_nothing() {
     result.mistakes().size
@@ -86,6 +91,21 @@ pub fn of(attempt: Attempt) -> Review {
 }
 
 fn words_missed(attempt: Attempt, steps: [Step]) -> List<Text> {
+  // The words are just those that a mistake was found in, whether it's left in or erased.
+  claim every word in result {
+    (any step in steps {
+      step.is_mistake() and attempt.miss_at(step, steps, is_finished: true)?.word == word
+    }) or any mistake in attempt.erased() { mistake.miss?.word == word }
+  }
+
+  claim every step in steps {
+    if attempt.miss_at(step, steps, is_finished: true) is some(miss) { result.has(miss.word) }
+  }
+
+  claim every mistake in attempt.erased() {
+    if mistake.miss is some(miss) { result.has(miss.word) }
+  }
+
   left_in = steps.filter_map(it => attempt.miss_at(it, steps, is_finished: true))
   misses.in_order(attempt.erased().filter_map(it => it.miss) + left_in)
 }

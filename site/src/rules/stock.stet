@@ -14,7 +14,7 @@ pub type Stock {
   claim every word in @words {
     every key in word.bytes { @lesson.has(key) }
   }
-  claim every word in @words { word.size >= 2 and not word.bytes.has(' ') }
+  claim every word in @words { 2 <= word.size <= 16 and not word.bytes.has(' ') }
 
 pub fn of(taught: Lesson, text: OwnText = OwnText {}) -> Stock {
   claim result.lesson == taught
