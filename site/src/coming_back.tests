@@ -86,6 +86,10 @@ test "a missed word outlasts other lines, one that isn't recorded and a drill, b
     expect_again(tab, word)
   }
 
+  tab.hide()
+  tab.show()
+  expect_again(tab, word)
+
   rest = shown_line(tab).bytes[word.size..].map(key => if key == ' ' { key } else { '1' })
   type_keys(tab, concat([word, rest, " "]))
   expect tab.has_text(css(".hint"), "too far from the line")

@@ -83,6 +83,8 @@ pub fn compose(
     invariant text.is_empty() or attempt.has_two_letters_at_each_end(text.bytes)
     invariant text.size <= 67
       and (if used.is_empty() { text.is_empty() } else { text.size < 17 * used.size })
+
+    // The missed words stay at the start.
     invariant if returning.size >= 1 and used.size == 1 { text == words[returning[0]] }
     invariant if returning.size >= 1 and used.size > 1 {
       text.starts_with("{words[returning[0]]} ")
