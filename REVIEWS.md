@@ -58,3 +58,60 @@ README.md allows each of these, or doesn't rule it out.
   old times are still in the browser, under "profile.unread".
 - **Should removing a text clear *Your last line*?** It goes on showing the text's words until the next
   line or a reload. Nothing that's saved has them.
+
+## 2027-01-08, again, at 6bb208b
+
+I looked where the review above didn't. On the built page in Chromium, I tried *Every pair*, *Patterns*
+and *Progress*, keys typed after a click elsewhere, a second tab that was open, frozen or left and
+brought back by Back, blocked storage, huge texts of nothing but punctuation or emoji, dark mode, and
+widths from 320 to 1,000. I also ran over 200,000 made-up lines through a copy of the rules, with two
+mistakes, a misread word, a held key or a slip that was erased twice. No proved rule failed.
+
+Each bug below was seen on the page, and the four above are still open. Get each line as that review
+says. In what's typed, `<` is Backspace.
+
+### Bugs, worst first
+
+5. **With two letters skipped in the last word, the line may not end, and then has a third mistake.**
+   - Line: `flash glad sake desk field ideas shelf hedge`. Type `hde` for "hedge", and Space.
+   - Right: it ends, with two mistakes, or 95%, as it does for `fed` when "field" is last. No word is
+     left out, and README.md says to press Space or Enter after the last word.
+   - Seen: Space doesn't end it, and Enter in its place says "There's more of the line to type". After
+     the Space, Enter or a second Space ends it at 93%, with a swap, a skip and a wrong key. The wrong
+     key is the Space that should have ended it.
+   - In the rules, Space didn't end 234 of 5,000 lines whose last word lacked two letters, but not its
+     last one. Others are `sis` for "sides" and `ribn` for "ribbon".
+
+6. **After an extra letter at a word's end, a skip of the next word's first letter is lost.**
+   - Line: `flash sake shelf glad field hedge desk ideas`. Type `gladk i<field` for "glad field".
+   - Right: an extra key and an erased skip, or 95%, and "Again: glad field". README.md says that an
+     erased mistake still counts, and `glad i<field` does count it.
+   - Seen: 97%, one extra key, nothing erased, and "Again: glad". In the rules, 5,000 of 5,000 such
+     lines lost a mistake.
+   - With both left in, as `gladk ield`, it shows two wrong keys and no skip, and "Again: field". So
+     then "glad" doesn't come back, though the ticket says that "gladk" misses it.
+
+7. **A second tab doesn't wholly follow *Forget my typing*.** README.md says that it clears the missed
+   words there and brings a new line, and gives only two limits, which aren't these.
+   - In tab B, miss a word, and go to another address. In tab A, forget, and type one line. In B, press
+     Back. Right: no "Again". Seen: the old line and its "Again", beside A's new totals. It's the same
+     if B was frozen in the background.
+   - With the first keys and no text, type two lines in A with some slow pairs, open B, and forget in A.
+     Right: B gets a new line, under "Looking for your slow pairs". Seen, in three tries of four: B has
+     0 lines typed and the example keyboard, but keeps its line and "This line works on ed le al". A
+     drill in B goes on too, even after *Another line*.
+
+8. **Space is lost after a click in the *Every pair* table.**
+   - Type a line's first word, click a plain cell such as "steady", and type the rest, from its Space.
+   - Right: 100%. README.md says that Space reaches a begun line from elsewhere on the page, unless it's
+     on a control. It does after a click on the keyboard, *Weakest pairs* or *Your last line*.
+   - Seen: the Space never reaches the copy, and the line is recorded at 97%, with a skip.
+
+### For the owner to decide
+
+- **Should an erased ending miss its word when its second letter is the next word's first?** This widens
+  the first question above. Before "desk", `flashed<<` is scored as one wrong key in place of the space,
+  and brings back nothing. In the rules, 349 of 5,000 erased endings such as "ed" and "es" brought back
+  nothing, in this way or that one.
+- **Should giving the same text again clear a second tab's "Again"?** It keeps its line and its missed
+  words, though README.md says that replacing a text clears them there too.
