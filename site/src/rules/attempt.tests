@@ -178,3 +178,17 @@ test "Enter never ends a line early while the copy is right so far" (due: Words)
   line = spelled(due)
   for size in 0..line.size - 1 { expect at_enter(line, line.first_bytes(size)) is none }
 }
+
+const flash_line = "desk sake hedge glad shelf field ideas flash"
+
+test "a word that's typed twice doesn't end the line early" {
+  word = each("desk", "sake", "hedge", "glad", "shelf", "field", "ideas")
+  keys = flash_line.replace(word, "{word} {word}")
+  expect end_of(flash_line, keys) == keys.size
+}
+
+test "a word that's typed twice is extra keys, and misses nothing" {
+  ended = review.of(attempt_at(flash_line, flash_line.replace("shelf", "shelf shelf")))
+  expect ended.accuracy() == 86 and ended.missed.is_empty()
+  expect ended.mistakes().map(it => it.kind) == List.filled(6, Kind.extra)
+}
