@@ -192,3 +192,33 @@ test "a word that's typed twice is extra keys, and misses nothing" {
   expect ended.accuracy() == 86 and ended.missed.is_empty()
   expect ended.mistakes().map(it => it.kind) == List.filled(6, Kind.extra)
 }
+
+// Types each word but the last twice, and then with each ending.
+fn expect_end_after_added_keys(line: Str, endings: [Text]) {
+  words = line.split(' ').list().map(it => "{it}")
+  for at, word in words[..words.size - 1] {
+    for added in endings + [" {word}"] {
+      var typed = copy words
+      typed[at].add(added)
+      keys = typed.join(" ")
+      end = end_of(line, keys) else panic("the line didn't end at {keys}")
+      if end < keys.size {
+        expect review.of(attempt_at(line, keys.first_bytes(end))).mistakes().size <= 2
+      }
+    }
+  }
+}
+
+test "after a repeated word or added letters, an earlier space only ends what's nearly the line" (
+  taught: Lesson,
+  seed: u32,
+) {
+  set_time_limit(120s)
+  line = composer.compose(stock.of(taught), [], none, seed).text
+  expect_end_after_added_keys(line, ["s", "ed", "ing", "ness"])
+}
+
+test "so it does where the words are alike, or are the longest that there can be" (due: Words) {
+  expect_end_after_added_keys(spelled(due), ["r", "rs", "she"])
+  expect_end_after_added_keys("misunderstanding {spelled(due)}", [])
+}
