@@ -200,10 +200,42 @@ pub fn Attempt.is_at_end(self) -> Bool {
     distance.one_skip_has_at_most_one(line, typed, false, skipped)
   }
 
-  @is_full()
-    or has_every_word(typed, line)
+  prove every skipped in 0..@line.size {
+    if @keys() == @line.bytes.without(skipped) {
+      distance.fewest_mistakes(@line.bytes, @keys(), true, 0, 0) <= 1
+    }
+  } by {
+    distance.one_skip_has_at_most_one(@line.bytes, @keys(), true, skipped)
+  }
+
+  if @is_full() { return true }
+
+  // A copy that's within two mistakes of the whole line may well be finished, whatever else it
+  // could be.
+  if has_words_to_come(@typed(), @line.bytes) and @mistakes_if_finished() > 2 { return false }
+  has_every_word(typed, line)
     or alignment.reach(Copying { line, typed, is_finished: false }.align()) == line.size
 }
+
+fn Attempt.mistakes_if_finished(self) -> Int {
+  @steps(is_finished: true).count(step => step.is_mistake())
+}
+
+// Whether the copy stops at an earlier word than the last, and is right but for a repeated word or
+// letters added to one. The alignment may take those keys for the words that are still to come.
+fn has_words_to_come(typed: [u8], line: [u8]) -> Bool {
+  (got, due) = (typed.split(' ').list(), line.split(' ').list())
+  for at, word in got[..min(got.size, due.size)] {
+    if word == due[at] { continue }
+    is_repeat = at > 0 and word == due[at - 1]
+    return (is_repeat and stops_short(got[at + 1..], due[at..]))
+      or (word.starts_with(due[at]) and stops_short(got[at + 1..], due[at + 1..]))
+  }
+
+  false
+}
+
+fn stops_short(got: [[u8]], due: [[u8]]) -> Bool { got.size < due.size and got == due[..got.size] }
 
 // Whether the copy's words are as long as the line's, give or take one key in all. With a hand on
 // the wrong keys, letters match by chance and the alignment loses its place, but this still shows.
