@@ -222,3 +222,14 @@ test "so it does where the words are alike, or are the longest that there can be
   expect_end_after_added_keys(spelled(due), ["r", "rs", "she"])
   expect_end_after_added_keys("misunderstanding {spelled(due)}", [])
 }
+
+const hedge_line = "flash glad sake desk field ideas shelf hedge"
+
+test "Space or Enter ends a line with two skips in its last word, unless it's right so far" {
+  keys = hedge_line.replace("hedge", "hde")
+  expect end_of(hedge_line, keys) == keys.size
+  ended = at_enter(hedge_line, keys) else panic("Enter didn't end it")
+  expect ended.accuracy() == 95 and ended.missed == ["hedge"]
+  expect ended.mistakes().map(it => it.kind) == [:skipped, :skipped]
+  expect at_enter(hedge_line, hedge_line.replace("hedge", "hed")) is none
+}
