@@ -169,6 +169,13 @@ pub spec fn has_two_letters_at_each_end(line: [u8]) -> Bool {
     and line[line.size - 1] != ' '
 }
 
+pub spec fn lacks_two_of_last_word(typed: [u8], line: [u8]) -> Bool {
+  any first in 0..line.size {
+    not line[first..].has(' ')
+      and any second in first + 1..line.size { typed == line.without(second).without(first) }
+  }
+}
+
 // Whether a space now would be the one after the last word. Counting keys couldn't tell, since some
 // may have been skipped or doubled.
 pub fn Attempt.is_at_end(self) -> Bool {
@@ -184,6 +191,11 @@ pub fn Attempt.is_at_end(self) -> Bool {
 
   claim every skipped in 0..@line.size {
     if (@keys() + [' ']).is_prefix_of(@line.bytes.without(skipped)) { not result }
+  }
+
+  // Two skips in the last word don't stop the line from ending, unless the copy is right so far.
+  claim if lacks_two_of_last_word(@keys(), @line.bytes) and not @keys().is_prefix_of(@line.bytes) {
+    result
   }
 
   (line, typed) = (concat([@line, " "]), concat([@typed(), " "]))

@@ -233,3 +233,24 @@ test "Space or Enter ends a line with two skips in its last word, unless it's ri
   expect ended.mistakes().map(it => it.kind) == [:skipped, :skipped]
   expect at_enter(hedge_line, hedge_line.replace("hedge", "hed")) is none
 }
+
+test "any two skips in the last word are all that's scored, and miss that word" (
+  taught: Lesson,
+  seed: u32,
+) {
+  set_time_limit(120s)
+  line = composer.compose(stock.of(taught), [], none, seed).text
+  last = line.cut_last(' ').1 else panic("a line has several words")
+  for first in line.size - last.size..line.size {
+    for second in first + 1..line.size {
+      keys = with_slip(with_slip(line.bytes, :skip, second), :skip, first).utf8_lossy()
+      ended = at_enter(line, keys)
+      if line.starts_with(keys) {
+        expect ended is none
+      } else {
+        expect end_of(line, keys) == keys.size and ended?.missed.join(" ") == last
+        expect ended?.mistakes().map(it => it.kind) == some(List.filled(2, Kind.skipped))
+      }
+    }
+  }
+}
