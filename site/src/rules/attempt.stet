@@ -169,13 +169,6 @@ pub spec fn has_two_letters_at_each_end(line: [u8]) -> Bool {
     and line[line.size - 1] != ' '
 }
 
-pub spec fn lacks_two_of_last_word(typed: [u8], line: [u8]) -> Bool {
-  any first in 0..line.size {
-    not line[first..].has(' ')
-      and any second in first + 1..line.size { typed == line.without(second).without(first) }
-  }
-}
-
 // Whether a space now would be the one after the last word. Counting keys couldn't tell, since some
 // may have been skipped or doubled.
 pub fn Attempt.is_at_end(self) -> Bool {
@@ -194,7 +187,8 @@ pub fn Attempt.is_at_end(self) -> Bool {
   }
 
   // Two skips in the last word don't stop the line from ending, unless the copy is right so far.
-  claim if lacks_two_of_last_word(@keys(), @line.bytes) and not @keys().is_prefix_of(@line.bytes) {
+  claim if distance.lacks_two_of_last_word(@keys(), @line.bytes)
+      and not @keys().is_prefix_of(@line.bytes) {
     result
   }
 
@@ -212,15 +206,8 @@ pub fn Attempt.is_at_end(self) -> Bool {
     distance.one_skip_has_at_most_one(line, typed, false, skipped)
   }
 
-  prove every skipped in 0..@line.size {
-    if @keys() == @line.bytes.without(skipped) {
-      distance.fewest_mistakes(@line.bytes, @keys(), true, 0, 0) <= 1
-    }
-  } by {
-    distance.one_skip_has_at_most_one(@line.bytes, @keys(), true, skipped)
-  }
-
-  if @is_full() { return true }
+  proof distance.skips_bound_mistakes(@line.bytes, @keys())
+  if @is_full() or @has_two_skips_in_last_word() { return true }
 
   // A copy that's within two mistakes of the whole line may well be finished, whatever else it
   // could be.
@@ -231,6 +218,16 @@ pub fn Attempt.is_at_end(self) -> Bool {
 
 fn Attempt.mistakes_if_finished(self) -> Int {
   @steps(is_finished: true).count(step => step.is_mistake())
+}
+
+// An unfinished copy's alignment may explain these as well by stopping short of the line's end.
+fn Attempt.has_two_skips_in_last_word(self) -> Bool {
+  (line, typed) = (@line.bytes, @typed())
+  last_space = line.find_last(' ') else -1
+  typed.size == line.size - 2
+    and typed.starts_with(line[..last_space + 1])
+    and not line.starts_with(typed)
+    and @mistakes_if_finished() <= 2
 }
 
 // Whether the copy stops at an earlier word than the last, and is right but for a repeated word or

@@ -112,3 +112,29 @@ pub proof fn one_skip_has_at_most_one(line: [u8], typed: [u8], is_finished: Bool
   exact_copy_has_none(line, whole, is_finished, 0)
   skip_adds_at_most_one(line, whole, is_finished, at, 0, 0)
 }
+
+pub spec fn lacks_two_of_last_word(typed: [u8], line: [u8]) -> Bool {
+  any first in 0..line.size {
+    not line[first..].has(' ')
+      and any second in first + 1..line.size { typed == line.without(second).without(first) }
+  }
+}
+
+pub proof fn skips_bound_mistakes(line: [u8], typed: [u8]) {
+  claim if lacks_one(typed, line) { fewest_mistakes(line, typed, true, 0, 0) <= 1 }
+  claim if lacks_two_of_last_word(typed, line) { fewest_mistakes(line, typed, true, 0, 0) <= 2 }
+
+  prove every skipped in 0..line.size {
+    fewest_mistakes(line, line.without(skipped), true, 0, 0) <= 1
+  } by {
+    one_skip_has_at_most_one(line, line.without(skipped), true, skipped)
+  }
+
+  prove every second in 0..line.size {
+    every first in 0..second {
+      fewest_mistakes(line, line.without(second).without(first), true, 0, 0) <= 2
+    }
+  } by {
+    skip_adds_at_most_one(line, line.without(second), true, first, 0, 0)
+  }
+}
