@@ -41,6 +41,20 @@ test missed_by {
   "shelf glad", "shelfglsd"    => "glad"
 }
 
+test "letters that are added to a word and erased miss that word alone" {
+  expect missed_by("flash", each("flashes<<", "flashed<<", "flashed <<<")) == "flash"
+
+  line = "desk sake hedge glad shelf field ideas flash"
+  expect missed_in(line, line.replace("hedge", "hedges<")) == "hedge"
+  expect missed_in(line, line.replace("hedge", "hedgegl<<")) == ""
+  expect missed_in(line, line.replace("desk", "desks<")) == ""
+}
+
+test "jumping over a word and backing up misses that word alone" {
+  line = "hedge team express field glad sake flash desk"
+  expect missed_in(line, line.replace("team", "expres<<<<<<team")) == "team"
+}
+
 test "leaving out a word misses only that one, even if it's mended" {
   expect missed_by("ideas ", "") == "ideas"
   expect missed_by("ideas", "shelf g<<<<<<<ideas") == "ideas"
