@@ -1,4 +1,4 @@
-import random
+import random { Rng }
 import ./lesson
 import ./review
 import ./typing { Slip, attempt_at, with_slip }
@@ -108,5 +108,97 @@ test "leaving out or doubling any space, or leaving out any word, misses no othe
     (before, after) = (words[..at].join(" "), words[at..].join(" "))
     expect missed_in(line, before + after) == "" and missed_in(line, "{before}  {after}") == ""
     expect missed_in(line, (words[..at] + words[at + 1..]).join(" ")) == words[at]
+  }
+}
+
+// A line of five words, and the place of one of them. With so few keys, words are often alike.
+data Trial { words: List<Text>, at: Int }
+
+fn drawn_trial(edit rng: Rng) -> Trial {
+  all = lesson.first.words()
+  Trial { words: List.filled_by(5, _ => all[rng.below(all.size)]), at: rng.below(4) }
+}
+
+fn drawn_letters(edit rng: Rng) -> Text {
+  List.filled_by(rng.between(1, 4), _ => "adehils"[rng.below(7)]).utf8_lossy()
+}
+
+fn Trial.from(self, offset: Int) -> Text { @words[@at + offset..].join(" ") }
+
+// What's missed if these keys are typed where the word is due, and the line is then typed rightly.
+fn Trial.missed_after(self, keys: Str, rest: Str) -> Text {
+  missed_in(@words.join(" "), (@words[..@at] + [keys + rest]).join(" "))
+}
+
+fn erased(keys: Str) -> Text { keys + "<".repeat(keys.size) }
+
+test "any erased ending misses its word alone, or none if it begins the next" (seed: u32) {
+  var rng = random.new(seed)
+  trial = drawn_trial(edit rng)
+  (word, later, ending) = (trial.words[trial.at], trial.from(1), drawn_letters(edit rng))
+  begun = later.first_bytes(rng.between(1, 9))
+  expect trial.missed_after(word + erased(begun), " {later}") == ""
+  if not begun.has(' ') {
+    expect trial.missed_after(word + erased("{begun} "), " {later}") == ""
+  }
+
+  if later.starts_with(ending) { return }
+
+  // He notices at once, after the space or later, or first tries another ending.
+  other = drawn_letters(edit rng)
+  for keys in [
+    erased(ending),
+    erased("{ending} "),
+    erased("{ending} {begun}"),
+    ending + erased(other) + "<".repeat(ending.size),
+  ] {
+    expect trial.missed_after(word + keys, " {later}") == word
+  }
+
+  // Nor does it matter if he leaves some of the letters in.
+  expect trial.missed_after(word + ending + erased(other), " {later}") == word
+}
+
+test "any word that's jumped over or misread, and mended, is the only one missed" (seed: u32) {
+  var rng = random.new(seed)
+  trial = drawn_trial(edit rng)
+  (word, later, misread) = (trial.words[trial.at], trial.from(1), drawn_trial(edit rng).words[0])
+  for size in 1..=min(later.size, 12) {
+    begun = later.first_bytes(size)
+
+    // These keys may be right so far, or a repeat of the word before.
+    if not trial.from(0).starts_with(begun) and trial.words.get(trial.at - 1) != begun.cut(' ').0 {
+      expect trial.missed_after(erased(begun), trial.from(0)) == word
+    }
+
+    if not misread.starts_with(word) and not trial.words.has(misread) {
+      expect trial.missed_after(erased("{misread} {begun}"), trial.from(0)) == word
+    }
+  }
+}
+
+test "any word that's repeated and erased misses none, unless it's one slip from the next" (
+  seed: u32,
+) {
+  var rng = random.new(seed)
+  trial = drawn_trial(edit rng)
+  (word, next, later) = (trial.words[trial.at], trial.words[trial.at + 1], trial.from(1))
+  if word == next { return }  // It's due again, so that's no repeat.
+  for size in 0..=min(later.size, 9) {
+    keys = "{word} {later.first_bytes(size)}"
+    slips = attempt_at(later, keys).steps().count(step => step.is_mistake())
+    missed = trial.missed_after("{word} {erased(keys)}", later)
+    expect missed == "" or (slips == 1 and missed == next)
+  }
+}
+
+test "with its space left out or replaced, a word's erased mistakes are still its own" (seed: u32) {
+  var rng = random.new(seed)
+  trial = drawn_trial(edit rng)
+  (word, next, later) = (trial.words[trial.at], trial.words[trial.at + 1], trial.from(1))
+  at = rng.between(1, next.size)
+  for space in ["", "1"] {
+    keys = word + space + later.first_bytes(at) + erased("22")
+    expect trial.missed_after(keys, later.bytes[at..].utf8_lossy()) == next
   }
 }
