@@ -2,7 +2,7 @@
 import ./alignment { Copying, Spot, Step }
 import ./distance
 import ./events { Event }
-import ./misses { Miss }
+import ./misses { Miss, Reading }
 import ./stopwatch { Gap, Stopwatch }
 
 // How far the typing may run past the line's length. It keeps a held key from slowing the page.
@@ -22,7 +22,7 @@ pub spec fn has_real_times(strokes: [Stroke], history: [Event]) -> Bool {
 }
 
 // A mistake, and the copy as far as the key that showed it.
-pub data Erased { step: Step, spot: Spot, culprit_at: Int?, miss: Miss?, typed: List<u8> }
+pub data Erased { step: Step, spot: Spot, culprit_at: Int?, readings: List<Reading>, press_number: Int, typed: List<u8> }
 
 pub type Attempt {
   pub readonly line: Text,
@@ -128,18 +128,26 @@ fn Attempt.erasable_mistakes(self) -> List<Erased> {
       step,
       spot: step.spot(steps),
       culprit_at: step.culprit_at(steps),
-      miss: @miss_at(step, steps),
+      readings: misses.readings(Copying { line: @line.bytes, typed, is_finished: false }, steps, step),
+      press_number: @strokes[step.typed_at].press_number,
       typed: typed[..end],
     }
   })
 }
 
-pub fn Attempt.miss_at(self, step: Step, steps: [Step], is_finished: Bool = false) -> Miss? {
+// The word that a step of the finished copy missed.
+pub fn Attempt.miss_at(self, step: Step) -> Miss? {
   typed = @typed()
-  word = try misses.word_missed(Copying { line: @line.bytes, typed, is_finished }, steps, step)
+  word = try misses.word_missed(Copying { line: @line.bytes, typed, is_finished: true }, step)
 
   // A skip at the line's end has no key after it.
   Miss { word, press_number: @strokes.get(step.typed_at)?.press_number else @presses.size }
+}
+
+// The word that an erased mistake missed, given the finished copy's steps.
+pub fn Attempt.miss_of(self, mistake: Erased, steps: [Step]) -> Miss? {
+  word = try misses.word_erased(mistake.readings, @typed(), steps)
+  Miss { word, press_number: mistake.press_number }
 }
 
 // The typist has left, however briefly.

@@ -1,19 +1,13 @@
 // Which word of a line a mistake is in.
-import ./alignment { Copying, Kind, Step }
+import ./alignment { Copying, Step }
 
 // A word that went wrong, and which of the line's key presses showed it.
 pub data Miss { word: Text, press_number: Int }
 
 // It's none if the mistake only concerns a space between two words.
-pub fn word_missed(copying: Copying, steps: [Step], step: Step) -> Text? {
+pub fn word_missed(copying: Copying, step: Step) -> Text? {
   if not step.is_mistake() { return none }
-  at = if run_on(copying, steps) is some(first) and step.line_at >= first.line_at {
-    first.line_at - 1
-  } else {
-    try letter_missed(copying, step)
-  }
-
-  start = start_of_word(copying.line, at)
+  start = start_of_word(copying.line, try letter_missed(copying, step))
   word = word_at(copying.line, start)
   if not is_only_shifted(copying, word) { return word }
 
@@ -36,21 +30,83 @@ fn letter_missed(copying: Copying, step: Step) -> Int? {
   if is_letter(line, at) { at } else { none }
 }
 
-// Partway through a line, extra letters at a word's end may be aligned with the space and the next
-// word. This finds the first of them, unless the copy goes on rightly with that word.
-fn run_on(copying: Copying, steps: [Step]) -> Step? {
-  if copying.is_finished { return none }
-  (line, typed) = (copying.line, copying.typed)
-  index = try steps.find_last_where(it => it.kind.of_line > 0 and line[it.line_at] == ' ')
-  first = steps[index]
-  is_extra = match first.kind {
-    :wrong => not typed[first.typed_at..].has(' ')
-    // So far, this is just as much a doubled last letter.
-    :swapped => index == steps.size - 1 and line.get(first.line_at - 1) == typed[first.typed_at]
-    else => false
+// One answer to which word an erased mistake missed, if any.
+pub data Reading { word: Text?, run_on: RunOn? = none }
+
+// A copy as far as its first key past a word's end, and where the line has a space instead.
+pub data RunOn { keys: List<u8>, space_at: Int }
+
+// Partway through a line, the alignment can spread what went wrong at one word over the next. So a
+// word that explains all the rest of the copy comes first, and the alignment's own answer last.
+pub fn readings(copying: Copying, steps: [Step], mistake: Step) -> List<Reading> {
+  var found = List<Reading>()
+  for index, step in steps {
+    if begins_word(copying, step) and read_word(copying, steps[index..]) is some(reading) {
+      found.push(reading)
+    }
+
+    if step == mistake { break }
   }
 
-  if is_extra and steps.get(index + 1)?.kind != Kind.correct { first } else { none }
+  found + [Reading { word: word_missed(copying, mistake) }]
+}
+
+// The first reading holds, unless the finished copy shows that its added letters began the next
+// word.
+pub fn word_erased(readings: [Reading], typed: [u8], steps: [Step]) -> Text? {
+  at = try readings.find_where(it => it.run_on?.joins_next_word(typed, steps) != true)
+  readings[at].word
+}
+
+fn RunOn.joins_next_word(self, typed: [u8], steps: [Step]) -> Bool {
+  typed.starts_with(@keys) and not steps.any(it => it.line_at == @space_at and it.kind == :correct)
+}
+
+fn begins_word(copying: Copying, step: Step) -> Bool {
+  is_letter(copying.line, step.line_at)
+    and not is_letter(copying.line, step.line_at - 1)
+    and copying.typed[step.typed_at] != ' '
+}
+
+// These steps begin at a word. It's none unless that word went wrong, and the rest is right.
+fn read_word(copying: Copying, steps: [Step]) -> Reading? {
+  (line, typed, first) = (copying.line, copying.typed, steps[0])
+  (due, got) = (line[first.line_at..], typed[first.typed_at..])
+  (word, later) = cut_first_word(due)
+  (keys, later_keys) = cut_first_word(got)
+  text = word.utf8_lossy()
+  earlier = Copying { ..copying, typed: typed[..first.typed_at] }
+  if keys == word or is_only_shifted(earlier, text) { return none }
+
+  var run_on: RunOn? = none
+  if keys.size > word.size {
+    run_on = RunOn {
+      keys: typed[..=first.typed_at + word.size],
+      space_at: first.line_at + word.size,
+    }
+  }
+
+  // Added letters that begin the next word are a left-out space, unless he begins it again.
+  if keys.strip_prefix(word) is some(added)
+      and later.starts_with(added)
+      and (later_keys.is_empty() or later.starts_with(got[word.size..])) {
+    return Reading { word: none, run_on }
+  }
+
+  is_repeat = line[..first.line_at].words().list().last() == keys and due.starts_with(later_keys)
+  if is_repeat and steps.count(it => it.is_mistake()) > 1 { return Reading { word: none } }
+
+  is_jumped_over = later.starts_with(got)
+  if is_jumped_over or later.starts_with(later_keys) {
+    Reading { word: text, run_on }
+  } else {
+    none
+  }
+}
+
+fn cut_first_word(text: [u8]) -> ([u8], [u8]) {
+  (word, rest) = text.cut(' ')
+  (word, rest else [])
 }
 
 // When a word is left out or repeated, the alignment may match its letters with a neighbor's, and

@@ -18,7 +18,9 @@ test missed_by {
   "ideas", "idas"              => "ideas"
   "ideas", "idw<eas"           => "ideas"
   "ideas", "id eas"            => "ideas"
-  "ideas", "ideass <<"         => "ideas"
+  "ideas", "ideass <<"         => ""
+  "ideas", "ideass sh<<<<"     => "ideas"
+  "desk", "deskk <<"           => "desk"
   "flash", "kflash"            => "flash"
   "hedge", "hedg"              => "hedge"
   "hedge", "hedgek"            => "hedge"
@@ -31,13 +33,14 @@ test missed_by {
   "glad", "kglad"              => "glad"
   "shelf glad", "shel fglad"   => "shelf"
   "shelf glad", "shelfg lad"   => "glad"
-  "shelf", "shelfg <<"         => "glad"
+  "shelf", "shelfg <<"         => ""
+  "shelf", "shelfg la<<<<"     => "glad"
   "shelf glad", "shelfglad"    => ""
   "shelf glad", "shelfg< glad" => ""
   "shelf glad", "shelf  glad"  => ""
   "shelf glad", "shelf  <glad" => ""
   "shelf glad", "shelfkglad"   => ""
-  "shelf", "shelfkgl<<<"       => ""
+  "shelf", "shelfkgl<<<"       => "shelf"
   "shelf glad", "shelfglsd"    => "glad"
 }
 
@@ -48,6 +51,11 @@ test "letters that are added to a word and erased miss that word alone" {
   expect missed_in(line, line.replace("hedge", "hedges<")) == "hedge"
   expect missed_in(line, line.replace("hedge", "hedgegl<<")) == ""
   expect missed_in(line, line.replace("desk", "desks<")) == ""
+}
+
+test "an erased mistake misses its word even if the next one begins with that word" {
+  keys = "fsih fish<<<<<<<<ish fished flash"
+  expect missed_in("fish fished flash", keys) == "fish"
 }
 
 test "jumping over a word and backing up misses that word alone" {
@@ -90,11 +98,16 @@ test "a slip inside any word misses just that word, whether it's left in or eras
   var keys = with_slip(word.bytes, slip, rng.below(word.size - 1)).utf8_lossy()
   if keys == word { return }  // It's a swap of a double letter.
 
+  // An erased letter that begins the next word is a left-out space, even if it's also doubled.
+  is_run_on = is_erased
+    and (word + (words.get(index + 1) else "")).starts_with(keys)
+    and keys.size > word.size
+
   // A skip may only show at the space.
   if is_erased { keys = "{keys} " + "<".repeat(keys.size + 1) + word }
   var typed = copy words
   typed[index] = keys
-  expect missed_in(words.join(" "), typed.join(" ")) == word
+  expect missed_in(words.join(" "), typed.join(" ")) == if is_run_on { "" } else { word }
 }
 
 test "leaving out or doubling any space, or leaving out any word, misses no other word" (

@@ -93,21 +93,20 @@ pub fn of(attempt: Attempt) -> Review {
 fn words_missed(attempt: Attempt, steps: [Step]) -> List<Text> {
   // The words are just those that a mistake was found in, whether it's left in or erased.
   claim every word in result {
-    (any step in steps {
-      step.is_mistake() and attempt.miss_at(step, steps, is_finished: true)?.word == word
-    }) or any mistake in attempt.erased() { mistake.miss?.word == word }
+    (any step in steps { step.is_mistake() and attempt.miss_at(step)?.word == word })
+      or any mistake in attempt.erased() { attempt.miss_of(mistake, steps)?.word == word }
   }
 
   claim every step in steps {
-    if attempt.miss_at(step, steps, is_finished: true) is some(miss) { result.has(miss.word) }
+    if attempt.miss_at(step) is some(miss) { result.has(miss.word) }
   }
 
   claim every mistake in attempt.erased() {
-    if mistake.miss is some(miss) { result.has(miss.word) }
+    if attempt.miss_of(mistake, steps) is some(miss) { result.has(miss.word) }
   }
 
-  left_in = steps.filter_map(it => attempt.miss_at(it, steps, is_finished: true))
-  misses.in_order(attempt.erased().filter_map(it => it.miss) + left_in)
+  left_in = steps.filter_map(it => attempt.miss_at(it))
+  misses.in_order(attempt.erased().filter_map(it => attempt.miss_of(it, steps)) + left_in)
 }
 
 // A mistake that's erased and then made again in the same place is still one mistake.
