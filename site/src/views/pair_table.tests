@@ -1,5 +1,7 @@
 import test_tabs { css, open_tab }
-import ../at_the_page { give_text, known_typist, open_with, remove_text, writer }
+import ../at_the_page {
+  give_text, known_typist, open_with, remove_text, saved_profile, shown_line, type_keys, writer,
+}
 import ../rules/costs { short_text }
 
 test "the table has every pair, and any of them can be found and drilled" with test_tabs {
@@ -41,4 +43,24 @@ test "the example's table has no costs" with test_tabs {
   give_text(tab, short_text)
   tab.click("Every pair")
   expect tab.is_visible("Recent slips") and not tab.is_visible(cost_header)
+}
+
+test "Space reaches the copy after a click on a plain cell, and still presses Drill"
+    with test_tabs {
+  set_time_limit(120s)
+  tab = open_with(known_typist())
+
+  // This moves the test to Chromium, whose focus is the real one.
+  _ = tab.bounding_box("Your copy")
+  tab.click("Every pair")
+  line = shown_line(tab).bytes
+  first_word = line.cut(' ').0
+  type_keys(tab, first_word)
+  tab.click(css("td", text: "steady"))
+  type_keys(tab, concat([line[first_word.size..], " "]))
+  expect saved_profile(tab).scores.last()?.accuracy == 100
+
+  type_keys(tab, "s")
+  tab.press_in(css("tbody [aria-label='Drill th']"), "space")
+  expect tab.is_visible("Stop drilling") and tab.value("Your copy") == ""
 }
