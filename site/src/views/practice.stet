@@ -14,12 +14,17 @@ pub fn catch_stray_key(event: KeyEvent) {
   if event.in_text_field { return }
   is_partway = not session.copy_text.is_empty()
   is_for_field = match event.key {
-    " " => is_partway and event.target_is_self
+    " " => is_partway and not is_on_control()
     "Backspace" => is_partway
     else => is_character(event)
   }
 
   if is_for_field { focus_field() }
+}
+
+// A click can also give the focus to what's no control, such as a report or a box that scrolls.
+fn is_on_control() -> Bool {
+  Window.find("button, input, summary", "id").any(((_, has_focus)) => has_focus)
 }
 
 pub view Practice() {

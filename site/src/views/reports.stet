@@ -5,7 +5,6 @@ import ../rules/profile { Profile }
 import ../session
 import ./habits { Habits }
 import ./pair_table { PairTable }
-import ./practice
 import ./progress { Progress }
 
 table Report | title: Str {
@@ -27,8 +26,7 @@ pub view Reports(typist: Profile, usage: Usage?) {
     >
       view label(report) { {report.title} }
     </tabs.Tabs>
-    // A click on a report gives this the focus, though it isn't a control.
-    <tabs.Panel id="reports" on.keydown={practice.catch_stray_key(event)}>
+    <tabs.Panel id="reports">
       if session.is_newcomer {
         <p class="example badge warning">"These are an invented typist's results"</p>
       }
