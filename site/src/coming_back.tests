@@ -19,20 +19,20 @@ fn miss(tab: BrowserTab, words: [Text]) {
 }
 
 // Misses the line's second word, and returns it.
-fn miss_a_word(tab: BrowserTab) -> Text {
+pub fn miss_a_word(tab: BrowserTab) -> Text {
   word = shown_words(tab)[1]
   miss(tab, [word])
   expect_again(tab, word)
   word
 }
 
-fn expect_again(tab: BrowserTab, words: Str) {
+pub fn expect_again(tab: BrowserTab, words: Str) {
   expect tab.texts(css(".again")) == ["Again: {words}"] and shown_line(tab).starts_with("{words} ")
 }
 
-fn has_again(tab: BrowserTab) -> Bool { tab.has_text(css(".practice"), "Again") }
+pub fn has_again(tab: BrowserTab) -> Bool { tab.has_text(css(".practice"), "Again") }
 
-fn forget_typing(tab: BrowserTab) {
+pub fn forget_typing(tab: BrowserTab) {
   tab.click("Forget my typing")
   tab.click("Forget it")
 }
