@@ -1,7 +1,8 @@
 // What Forget my typing leaves behind, in other tabs and in the browser.
 import test_tabs { BrowserTab, css, open_blank_tab, open_tab }
-import ./at_the_page { copy_line, known_typist, open_with, shown_line }
+import ./at_the_page { copy_line, give_text, known_typist, open_with, shown_line, type_keys }
 import ./coming_back { expect_again, forget_typing, has_again, miss_a_word }
+import ./rules/misses { case_line }
 import ./rules/profile { Profile }
 
 with test_tabs
@@ -54,4 +55,52 @@ test "a tab that was away loses its missed words, though a line has been recorde
   copy_line(first)
   wake(second, first)
   expect not has_again(second)
+}
+
+// What a tab can be in the middle of.
+type Business = nothing | drill | missed_word | half_a_line
+
+test "whatever a tab is doing, it starts afresh each time that another forgets, and only then" {
+  set_time_limit(120s)
+  (business, is_asleep) = (Business.all[each(0..4)], each(false, true))
+  first = open_with_first_keys()
+  second = if is_asleep { open_sleeper(first) } else { open_tab("/") }
+  for round in 0..2 {
+    match business {
+      :nothing => {}
+      :drill => if round == 0 { second.click("Drill ed") }  // After that, no pair is weak.
+      :missed_word => _ = miss_a_word(second)
+      :half_a_line => type_keys(second, shown_line(second).bytes[..9])
+    }
+
+    // None of these is forgetting.
+    was = (second.texts(css(".aims, #original")), second.value("Your copy"))
+    first.click("Add them now")
+    first.reload()
+    if is_asleep { wake(second, first) }
+    expect (second.texts(css(".aims, #original")), second.value("Your copy")) == was
+
+    // By the time that a sleeper wakes, no save is empty and no keys have gone.
+    line = shown_line(second)
+    forget_typing(first)
+    if not is_asleep {
+      expect second.texts(css(".aims")) == ["Looking for your slow pairs"]
+    }
+
+    first.click("Add them now")
+    copy_line(first)
+    if is_asleep { wake(second, first) }
+    expect shown_line(second) != line and second.value("Your copy") == ""
+    expect second.texts(css(".aims")) == ["Looking for your slow pairs"]
+  }
+}
+
+test "giving the same text again leaves a second tab alone" {
+  (first, second) = (open_tab("/"), open_tab("/"))
+  give_text(first, "{case_line} ".repeat(15))
+  word = miss_a_word(second)
+  line = shown_line(second)
+  give_text(first, "{case_line} ".repeat(15))
+  expect_again(second, word)
+  expect shown_line(second) == line
 }

@@ -22,7 +22,14 @@ pub spec fn has_real_times(strokes: [Stroke], history: [Event]) -> Bool {
 }
 
 // A mistake, and the copy as far as the key that showed it.
-pub data Erased { step: Step, spot: Spot, culprit_at: Int?, readings: List<Reading>, press_number: Int, typed: List<u8> }
+pub data Erased {
+  step: Step,
+  spot: Spot,
+  culprit_at: Int?,
+  readings: List<Reading>,
+  press_number: Int,
+  typed: List<u8>,
+}
 
 pub type Attempt {
   pub readonly line: Text,
@@ -128,7 +135,11 @@ fn Attempt.erasable_mistakes(self) -> List<Erased> {
       step,
       spot: step.spot(steps),
       culprit_at: step.culprit_at(steps),
-      readings: misses.readings(Copying { line: @line.bytes, typed, is_finished: false }, steps, step),
+      readings: misses.readings(
+        Copying { line: @line.bytes, typed, is_finished: false },
+        steps,
+        step,
+      ),
       press_number: @strokes[step.typed_at].press_number,
       typed: typed[..end],
     }
