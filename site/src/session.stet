@@ -1,4 +1,5 @@
 // The page's state: the saved profile and text, and the line that's being typed.
+import page
 import storage
 import ./rules/again { Again }
 import ./rules/attempt { Attempt }
@@ -20,6 +21,10 @@ live saved_text = storage.slot("text", OwnText {}, on.outside_change: start_afre
 pub live my_text = @saved_text.value
 pub live has_text = not @my_text.counts.is_empty()
 pub live usage = costs.usage_in(@my_text)
+
+// This changes at each forgetting. A tab that slept through one couldn't tell from the other saves,
+// which may have filled again.
+live forgetting = storage.slot("forgetting", "", on.outside_change: follow_forgetting())
 
 // This is `@saved.value`, in a form that a proof can follow.
 pub live typist = @saved.found else Profile {}
@@ -224,6 +229,7 @@ pub fn forget() {
 
   @saved.set(Profile {})
   erase_text()
+  @forgetting.set(page.uuid())
   @pinned = none
   @last_review = none
   @has_typed = false
@@ -234,16 +240,28 @@ pub fn forget() {
 fn follow_other_tab() {
   claim every key in @line.text.bytes { @typist.lesson.has(key) }
 
-  // A word is only missed in a line that's recorded, so with none the other tab has forgotten.
-  if @typist.lines_typed == 0 and not @missed.words.is_empty() { return start_afresh() }
   if Int(@typist.lesson) < Int(@line.lesson) { next_line() }
+}
+
+fn follow_forgetting() {
+  claim @missed.words.is_empty() and @line.again.is_empty()
+
+  // The new line mustn't be made from what was forgotten, whichever save this tab hears of first.
+  read_saves_again()
+  @pinned = none
+  start_afresh()
+}
+
+fn read_saves_again() {
+  @saved.read_again()
+  @saved_text.read_again()
 }
 
 // A hidden tab may be frozen, and then it doesn't hear what the others save.
 task catch_up {
   loop {
     await Window.wait_for(["visibilitychange"])
-    @saved.read_again()
-    @saved_text.read_again()
+    read_saves_again()
+    @forgetting.read_again()
   }
 }
