@@ -1,6 +1,8 @@
 // What Forget my typing leaves behind, in other tabs and in the browser.
 import test_tabs { BrowserTab, css, open_blank_tab, open_tab }
-import ./at_the_page { copy_line, give_text, known_typist, open_with, shown_line, type_keys }
+import ./at_the_page {
+  copy_line, give_text, is_saved_anywhere, known_typist, open_with, shown_line, type_keys,
+}
 import ./coming_back { expect_again, forget_typing, has_again, miss_a_word }
 import ./rules/misses { case_line }
 import ./rules/profile { Profile }
@@ -103,4 +105,16 @@ test "giving the same text again leaves a second tab alone" {
   give_text(first, "{case_line} ".repeat(15))
   expect_again(second, word)
   expect shown_line(second) == line
+}
+
+test "forgetting leaves no times from a save that was cut short" {
+  tab = open_tab("/")
+  copy_line(tab)
+  saved = tab.stored(:local, "profile") else panic("a line was recorded")
+  tab.store(:local, "profile", saved.first_bytes(saved.size - 9))
+  tab.reload()
+  copy_line(tab)
+  expect is_saved_anywhere(tab, "gaps")
+  forget_typing(tab)
+  expect not is_saved_anywhere(tab, "gaps")
 }
