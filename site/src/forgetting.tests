@@ -1,5 +1,6 @@
 // What Forget my typing leaves behind, in other tabs and in the browser.
-import test_tabs { BrowserTab, css, open_blank_tab, open_tab }
+import json
+import test_tabs { BrowserTab, TabStorageArea, css, open_blank_tab, open_tab }
 import ./at_the_page {
   copy_line, give_text, is_saved_anywhere, known_typist, open_with, shown_line, type_keys,
 }
@@ -117,4 +118,50 @@ test "forgetting leaves no times from a save that was cut short" {
   expect is_saved_anywhere(tab, "gaps")
   forget_typing(tab)
   expect not is_saved_anywhere(tab, "gaps")
+}
+
+// All that's in the browser, but for the random mark that other tabs follow.
+fn all_saves(tab: BrowserTab) -> List<(Text, Text?)> {
+  TabStorageArea.all.flat_map(area => {
+    tab.stored_keys(area)
+      .filter(key => key != "forgetting")
+      .map(key => (key, tab.stored(area, key)))
+  })
+}
+
+fn open_with_results_and_text(browser: Str) -> BrowserTab {
+  tab = open_tab("/", browser: browser)
+  tab.store(:local, "profile", json.encode(known_typist()))
+  give_text(tab, "{case_line} ".repeat(15))
+  tab
+}
+
+type Damage = cut_short | from_a_later_build
+
+test "whichever save was damaged, forgetting leaves just what it does with no damage" {
+  set_time_limit(120s)
+  (sound, tab) = (open_with_results_and_text("sound"), open_with_results_and_text("damaged"))
+  other = open_tab("/", browser: "damaged")
+  keys = tab.stored_keys(:local)
+  key = keys[each(0..keys.size)]
+  saved = tab.stored(:local, key) else panic("the key was just listed")
+  start = saved.first_bytes(saved.size - 1)
+  tab.store(:local, key, match Damage.all[each(0..2)] {
+    :cut_short => start
+    :from_a_later_build => start + `,"later":[150]}`
+  })
+
+  // The copy is made at the next save, which may be the forgetting itself.
+  tab.reload()
+  if each(false, true) {
+    tab.click(if tab.is_visible("Fewer keys") { "Fewer keys" } else { "All keys" })
+    give_text(tab, "{case_line} ".repeat(14))
+  }
+
+  for it in [sound, tab] { forget_typing(it) }
+  expect all_saves(tab) == all_saves(sound)
+
+  // Nor does another tab bring it back.
+  for it in [sound, other] { it.click("All keys") }
+  expect all_saves(tab) == all_saves(sound)
 }
