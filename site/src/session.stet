@@ -218,9 +218,12 @@ pub fn remove_text() {
 
 fn erase_text() {
   @saved_text.set(OwnText {})
+  erase_save("text")
+}
 
-  // A slot keeps a save that it couldn't wholly read, and that may have his words.
-  for key in ["text", "text.unread", "text.replaced"] { _ = Storage.set(:local, key, none) }
+// A slot keeps a save that it couldn't wholly read, and that may have his words or times.
+fn erase_save(name: Str) {
+  for key in [name, "{name}.unread", "{name}.replaced"] { _ = Storage.set(:local, key, none) }
 }
 
 pub fn forget() {
@@ -228,6 +231,7 @@ pub fn forget() {
   claim @missed.words.is_empty() and @line.again.is_empty()
 
   @saved.set(Profile {})
+  erase_save("profile")
   erase_text()
   @forgetting.set(page.uuid())
   @pinned = none
