@@ -1,6 +1,7 @@
 // A last letter that comes after the Space which ended its line.
 import test_tabs { BrowserTab, open_tab, wait }
 import ./at_the_page { copy_line, give_text, saved_profile, shown_line, type_keys }
+import ./rules/typing { Slip, with_slip }
 
 with test_tabs
 
@@ -32,4 +33,33 @@ test "that letter goes into the copy after a pause, or if it begins the new line
   wait(pause)
   type_keys(tab, letter)
   expect tab.value("Your copy") == letter
+}
+
+test "it also goes in after any other key, or a click" {
+  set_time_limit(120s)
+  tab = end_early("flash")
+  between = each("space", "backspace", "escape", "enter", "left", "f", "h", "click")
+  if between == "click" { tab.click("Your copy") } else { tab.press(between) }
+  type_keys(tab, "h")
+  expect tab.value("Your copy") == if between == "f" { "fh" } else { "h" }
+}
+
+test "one slip where two lines meet is one mistake in all" {
+  set_time_limit(120s)
+  (slip, from_end) = (Slip.all[each(0..5)], each(2, 1))
+  tab = open_tab("/")
+  line = shown_line(tab)
+  keys = with_slip(concat([line, " "]), slip, line.size - from_end)
+  if keys == concat([line, " "]) { return }  // It's a swap of a double letter.
+  type_keys(tab, keys)
+  copy_line(tab)
+  expect saved_profile(tab).scores.map(it => it.mistakes.size) == [1, 0]
+}
+
+// The letter that the last line lacked is then the first key of this one.
+test "a skip at one line's end and another at the next one's start are one mistake each" {
+  set_time_limit(120s)
+  tab = end_early(each("lease", "dedede"))
+  type_keys(tab, concat([shown_line(tab).bytes[1..], " "]))
+  expect saved_profile(tab).scores.map(it => it.mistakes) == [[:skipped], [:skipped]]
 }
