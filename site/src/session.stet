@@ -6,6 +6,7 @@ import ./rules/attempt { Attempt }
 import ./rules/composer { Line }
 import ./rules/costs
 import ./rules/events { Event }
+import ./rules/late_letter { LateLetter }
 import ./rules/lesson { Lesson }
 import ./rules/own_text { OwnText }
 import ./rules/pairs { Pair }
@@ -37,6 +38,7 @@ pub var pinned: Pair? = none
 var missed = Again()
 pub var line = compose_line()
 pub var typing = Attempt(@line.text)
+var late = LateLetter.nothing
 pub live copy_text = @typing.typed().utf8_lossy()
 pub var last_review: Review? = none
 
@@ -95,6 +97,7 @@ pub fn start_over() {
   claim @line == old @line and @saved.found == old @saved.found
 
   @typing = Attempt(@line.text)
+  @late = :nothing
   @notice = none
 }
 
@@ -139,12 +142,19 @@ pub fn clear_refusal() {
 }
 
 fn press(key: u8, now_ms: Size) {
-  claim if not old @typing.is_ended_by(key) {
+  spec is_right = (old @typing.keys() + [key]).is_prefix_of(old @typing.line.bytes)
+  claim if not old @typing.is_ended_by(key) and (is_right or old @late is :nothing) {
     @typing.history == old @typing.history + [Event.key(key, now_ms)]
   }
 
-  if @typing.is_ended_by(key) { return finish(@typing) }
-  @typing.press(key, now_ms)
+  if @typing.is_ended_by(key) {
+    to_come = late_letter.after(@typing, now_ms)
+    finish(@typing)
+    @late = to_come
+    return
+  }
+
+  @late.press(edit @typing, key, now_ms)
   @has_typed = true
   if @notice == Notice.too_early { @notice = none }
 }
@@ -175,7 +185,11 @@ pub fn look_away() {
   claim @typing.history == old @typing.history + [Event.interruption]
 
   @typing.interrupt()
+  @late.stop_waiting()
 }
+
+// In an empty copy it changes nothing, so only its key shows that it was pressed.
+pub fn note_backspace() { @late.stop_waiting() }
 
 task notice_leaving {
   loop {

@@ -235,7 +235,7 @@ pub fn Attempt.is_at_end(self) -> Bool {
     or alignment.reach(Copying { line, typed, is_finished: false }.align()) == line.size
 }
 
-fn Attempt.mistakes_if_finished(self) -> Int {
+pub fn Attempt.mistakes_if_finished(self) -> Int {
   @steps(is_finished: true).count(step => step.is_mistake())
 }
 

@@ -73,6 +73,7 @@ pub view Practice() {
       on.keydown={
         session.note_key_down(time_of_character(event))
         session.clear_refusal()
+        if event.key == "Backspace" { session.note_backspace() }
         if not is_typing(event) { session.look_away() }
       }
       on.keydown.enter={session.press_enter()}
