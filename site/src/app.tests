@@ -1,7 +1,9 @@
 import json
 import random
 import test_tabs { BrowserTab, css, open_blank_tab, open_tab, role, wait }
-import ./at_the_page { copy_line, known_typist, open_with, saved_profile, shown_line, type_keys }
+import ./at_the_page {
+  copy_line, give_text, known_typist, open_with, saved_profile, shown_line, type_keys,
+}
 import ./rules/lesson { Lesson }
 import ./rules/profile { Profile }
 import ./rules/typing { one_key_over }
@@ -360,4 +362,18 @@ test "random use breaks nothing" {
   tab = open_with(known_typist())
   tab.run_random_steps(60)
   expect shown_line(tab).bytes.all(key => saved_profile(tab).lesson.has(key))
+}
+
+test "a pair that's both error-prone and a suspect is named once" {
+  set_time_limit(120s)
+  tab = open_tab("/")
+  give_text(tab, "flash desk ideas shelf glad field sake hedge ".repeat(15))
+  line = shown_line(tab)
+  for at, key in concat([line, " "]) {
+    if at > 0 and line.bytes[at - 1..].starts_with("sk") { wait(100ms) }
+    type_keys(tab, [key])
+  }
+
+  type_keys(tab, shown_line(tab).replace("sk", "sj") + " ")
+  expect tab.texts(css(".focus")) == ["This line works on sk"]
 }
