@@ -29,6 +29,9 @@ pub type Line {
   claim every pair in @focus {
     any at in 1..@text.size { pairs.ending_at(@text, at) == pair }
   }
+  claim every later in 0..@focus.size {
+    every earlier in 0..later { @focus[earlier] != @focus[later] }
+  }
   claim match @again {
     [] => true
     [only] => @text.starts_with("{only} ")
