@@ -29,9 +29,7 @@ pub type Line {
   claim every pair in @focus {
     any at in 1..@text.size { pairs.ending_at(@text, at) == pair }
   }
-  claim every later in 0..@focus.size {
-    every earlier in 0..later { @focus[earlier] != @focus[later] }
-  }
+  claim are_distinct(@focus)
   claim match @again {
     [] => true
     [only] => @text.starts_with("{only} ")
@@ -41,6 +39,10 @@ pub type Line {
   // A space before the first letter is ignored, and one after the last ends the line. So if a word
   // at either end had just one letter, skipping it would go wrong.
   claim attempt.has_two_letters_at_each_end(@text.bytes)
+
+spec fn are_distinct(focus: [Pair]) -> Bool {
+  every pair in focus { focus.count(it => it == pair) == 1 }
+}
 
 // The proofs about the page's line need to see that there can be one.
 pub spec fn sample_line() -> Line {
@@ -113,33 +115,44 @@ pub fn compose(
     used.push(index)
   }
 
-  // The missed words may have left a pair no room.
-  in_line = pairs.all_in(text)
-  Line {
-    text,
-    lesson: taught,
-    focus: focus.filter(it => in_line.has(it)),
-    again: returning.map(at => words[at]),
+  Line { text, lesson: taught, focus: found_in(text, focus), again: returning.map(at => words[at]) }
+}
+
+// The missed words may have left a pair no room.
+fn found_in(text: Str, focus: [Pair]) -> List<Pair> {
+  claim every pair in result {
+    any at in 1..text.size { pairs.ending_at(text, at) == pair }
   }
+
+  claim if are_distinct(focus) { are_distinct(result) }
+
+  in_line = pairs.all_in(text)
+  focus.filter(it => in_line.has(it))
 }
 
 // Weak pairs come first, but the last place goes to the likeliest suspect. Otherwise a few known
 // weaknesses would keep a worse one from ever being confirmed.
 fn choose_focus(supply: Stock, standings: [Standing], usage: Usage?, edit rng: Rng) -> List<Pair> {
+  claim are_distinct(result)
+
   var wanted = standings.filter(it => supply.can_practice(it.pair))
   if usage is some(mine) { wanted.retain(it => mine.uses_of(it.pair) > 0) }
   var weak = costs.weak_pairs(wanted, usage)
   weak.truncate(pairs_in_the_draw)
 
-  var focus = List<Pair>()
+  var drawn = List<Pair>()
   while rng.weighted(weak.map(it => F64(usage?.cost(it) else it.weakness()))) is some(index) {
-    focus.push(weak.remove(index).pair)
+    drawn.push(weak.remove(index).pair)
   }
 
-  suspects = wanted.filter(it => it.pace == :suspect)
-  if not suspects.is_empty() { focus.truncate(pairs_in_focus - 1) }
-  focus.extend(suspects.map(it => it.pair))
-  focus.truncate(pairs_in_focus)
+  // An error-prone pair may be a suspect too.
+  suspects = wanted.filter(it => it.pace == :suspect).map(it => it.pair)
+  last_place = min(drawn.size, pairs_in_focus - 1)
+  var focus = List<Pair>()
+  for pair in drawn[..last_place] + suspects + drawn[last_place..] {
+    if focus.size < pairs_in_focus and not focus.has(pair) { focus.push(pair) }
+  }
+
   focus
 }
 
