@@ -1,5 +1,8 @@
 # Reviews
 
+Of the bugs below, only 6 is still open. The owner has settled the questions, and README.md has the
+rules as they are now.
+
 ## 2027-01-08, at 763324b
 
 I typed on the built page in Chromium: a skip at 24 places, gaps of 1,500 and 1,501 ms, texts at each
