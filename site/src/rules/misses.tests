@@ -71,6 +71,13 @@ test "leaving out a word misses only that one, even if it's mended" {
   expect missed_by("desk", "desk desk") == ""
 }
 
+// README.md gives this as a limit.
+test "an extra key at a word's end hides a skip of the next word's first letter" {
+  mended = review.of(attempt_at(case_line, case_line.replace("glad field", "gladk i<field")))
+  expect mended.mistakes().map(it => it.kind) == [:extra] and mended.missed == ["glad"]
+  expect missed_by("glad field", "gladk ield") == "field"
+}
+
 test "a word that's elsewhere in the copy is still missed" {
   expect missed_in("desk shelf desk", each("sesk shelf desk", "desk shelf sesk", "desk shelf"))
     == "desk"
