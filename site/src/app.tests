@@ -1,11 +1,12 @@
 import json
 import random
-import test_tabs { BrowserTab, css, open_blank_tab, open_tab, role, wait }
+import test_tabs { BrowserTab, css, open_blank_tab, open_tab, wait }
 import ./at_the_page {
   copy_line, give_text, known_typist, open_with, saved_profile, shown_line, type_keys,
 }
 import ./rules/lesson { Lesson }
 import ./rules/profile { Profile }
+import ./rules/samples { eight_words }
 import ./rules/typing { one_key_over }
 
 with test_tabs
@@ -367,7 +368,7 @@ test "random use breaks nothing" {
 test "a pair that's both error-prone and a suspect is named once" {
   set_time_limit(120s)
   tab = open_tab("/")
-  give_text(tab, "flash desk ideas shelf glad field sake hedge ".repeat(15))
+  give_text(tab, "{eight_words} ".repeat(15))
   line = shown_line(tab)
   for at, key in concat([line, " "]) {
     if at > 0 and line.bytes[at - 1..].starts_with("sk") { wait(100ms) }

@@ -1,9 +1,9 @@
 // Helpers for the page's tests.
 import json
 import test_tabs { BrowserTab, TabStorageArea, css, open_blank_tab, wait }
-import ./rules/costs { among_steady, record }
 import ./rules/profile { Profile }
 import ./rules/records { Record }
+import ./rules/samples { among_steady, record }
 import ./rules/typing { pair }
 
 // His usual gap is 100 ms. He's slow at "ed" and "br", trips on "ie", and has mended "un".

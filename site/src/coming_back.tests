@@ -4,8 +4,8 @@ import ./at_the_page {
   copy_line, give_text, is_saved_anywhere, known_typist, open_with, remove_text, saved_profile,
   shown_line, type_keys,
 }
-import ./rules/misses { case_line }
 import ./rules/profile { Profile }
+import ./rules/samples { eight_words }
 
 with test_tabs
 
@@ -39,7 +39,7 @@ pub fn forget_typing(tab: BrowserTab) {
 
 test "a word with a wrong first letter comes back once, and is timed and scored like any other" {
   tab = open_tab("/")
-  give_text(tab, "{case_line} ".repeat(13))
+  give_text(tab, "{eight_words} ".repeat(13))
   expect shown_line(tab).size == 44 and not has_again(tab)
   type_keys(tab, shown_line(tab).replace("desk", "sesk") + " ")
   expect_again(tab, "desk")
@@ -131,10 +131,10 @@ test "forgetting, or any change of text, clears the missed words in both tabs" {
   clearing = Clearing.all[each(0..5)]
 
   // These words are built in, so lines could go on having them.
-  if clearing is not :give | :forget { give_text(tab, "{case_line} ".repeat(13)) }
+  if clearing is not :give | :forget { give_text(tab, "{eight_words} ".repeat(13)) }
   for it in [tab, other] { _ = miss_a_word(it) }
   match clearing {
-    :give | :replace => give_text(tab, "{case_line} ".repeat(14))
+    :give | :replace => give_text(tab, "{eight_words} ".repeat(14))
     :remove => remove_text(tab)
     :forget | :forget_with_text => forget_typing(tab)
   }
@@ -177,7 +177,7 @@ test "a missed word waits while its keys are taken away, in this tab or another"
 test "a line with a word typed twice ends after its last word, and brings nothing back" {
   set_time_limit(120s)
   tab = open_tab("/")
-  give_text(tab, "{case_line} ".repeat(15))
+  give_text(tab, "{eight_words} ".repeat(15))
   while shown_words(tab)[4] != "shelf" { tab.click("Another line") }
   keys = shown_line(tab).replace("shelf", "shelf shelf")
   type_keys(tab, keys)

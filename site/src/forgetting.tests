@@ -5,8 +5,8 @@ import ./at_the_page {
   copy_line, give_text, is_saved_anywhere, known_typist, open_with, shown_line, type_keys,
 }
 import ./coming_back { expect_again, forget_typing, has_again, miss_a_word }
-import ./rules/misses { case_line }
 import ./rules/profile { Profile }
+import ./rules/samples { eight_words }
 
 with test_tabs
 
@@ -100,10 +100,10 @@ test "whatever a tab is doing, it starts afresh each time that another forgets, 
 
 test "giving the same text again leaves a second tab alone" {
   (first, second) = (open_tab("/"), open_tab("/"))
-  give_text(first, "{case_line} ".repeat(15))
+  give_text(first, "{eight_words} ".repeat(15))
   word = miss_a_word(second)
   line = shown_line(second)
-  give_text(first, "{case_line} ".repeat(15))
+  give_text(first, "{eight_words} ".repeat(15))
   expect_again(second, word)
   expect shown_line(second) == line
 }
@@ -132,7 +132,7 @@ fn all_saves(tab: BrowserTab) -> List<(Text, Text?)> {
 fn open_with_results_and_text(browser: Str) -> BrowserTab {
   tab = open_tab("/", browser: browser)
   tab.store(:local, "profile", json.encode(known_typist()))
-  give_text(tab, "{case_line} ".repeat(15))
+  give_text(tab, "{eight_words} ".repeat(15))
   tab
 }
 
@@ -155,7 +155,7 @@ test "whichever save was damaged, forgetting leaves just what it does with no da
   tab.reload()
   if each(false, true) {
     tab.click(if tab.is_visible("Fewer keys") { "Fewer keys" } else { "All keys" })
-    give_text(tab, "{case_line} ".repeat(14))
+    give_text(tab, "{eight_words} ".repeat(14))
   }
 
   for it in [sound, tab] { forget_typing(it) }

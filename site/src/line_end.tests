@@ -1,6 +1,7 @@
 // A last letter that comes after the Space which ended its line.
 import test_tabs { BrowserTab, open_tab, wait }
 import ./at_the_page { copy_line, give_text, saved_profile, shown_line, type_keys }
+import ./rules/samples { eight_words }
 import ./rules/typing { Slip, with_slip }
 
 with test_tabs
@@ -8,7 +9,7 @@ with test_tabs
 // Types a line that ends in this word, with Space in place of its last letter.
 fn end_early(last_word: Str) -> BrowserTab {
   tab = open_tab("/")
-  give_text(tab, "desk sake hedge glad shelf field ideas {last_word} ".repeat(15))
+  give_text(tab, "{eight_words} ".replace("flash", last_word).repeat(15))
   while not shown_line(tab).ends_with(last_word) { tab.click("Another line") }
   line = shown_line(tab)
   type_keys(tab, line.first_bytes(line.size - 1) + " ")

@@ -1,5 +1,5 @@
-import ./misses { case_line }
 import ./review
+import ./samples { eight_words }
 import ./typing { attempt_at }
 
 fn after_line(take due: Again, line: Str, keys: Str) -> Again {
@@ -15,16 +15,17 @@ pub fn after_missing(words: [Text]) -> Again {
 }
 
 test "a missed word is due until it's typed rightly" {
-  keys = case_line.replace("desk", "sesk")
-  expect review.of(attempt_at(case_line, keys)).accuracy() == 97
-  due = after_line(Again(), case_line, keys)
+  keys = eight_words.replace("desk", "sesk")
+  expect review.of(attempt_at(eight_words, keys)).accuracy() == 97
+  due = after_line(Again(), eight_words, keys)
   expect due.words == ["desk"]
   expect after_line(due, "desk lid desk", "desk lid desk").words.is_empty()
   expect after_line(due, "desk lid desk", each("dek lid desk", "desk lid dek")).words == ["desk"]
 }
 
 test "the two latest are kept, in order" {
-  due = after_line(Again(), case_line, "flash sesk ideas shef glad field skae hedge")
+  keys = eight_words.replace("desk", "sesk").replace("shelf", "shef").replace("sake", "skae")
+  due = after_line(Again(), eight_words, keys)
   expect due.words == ["shelf", "sake"]
   expect after_line(due, "shelf sake lid idle", "shelg sake lid idel").words == ["shelf", "idle"]
 }

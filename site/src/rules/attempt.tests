@@ -4,6 +4,7 @@ import ./composer
 import ./keyboard { Hand }
 import ./lesson { Lesson }
 import ./review { Review }
+import ./samples { eight_reordered, eight_words }
 import ./stock
 import ./typing { Slip, attempt_at, one_key_over, with_slip }
 
@@ -179,16 +180,14 @@ test "Enter never ends a line early while the copy is right so far" (due: Words)
   for size in 0..line.size - 1 { expect at_enter(line, line.first_bytes(size)) is none }
 }
 
-const flash_line = "desk sake hedge glad shelf field ideas flash"
-
 test "a word that's typed twice doesn't end the line early" {
-  word = each("desk", "sake", "hedge", "glad", "shelf", "field", "ideas")
-  keys = flash_line.replace(word, "{word} {word}")
-  expect end_of(flash_line, keys) == keys.size
+  word = eight_reordered.words().list()[each(0..7)]
+  keys = eight_reordered.replace(word, "{word} {word}")
+  expect end_of(eight_reordered, keys) == keys.size
 }
 
 test "a word that's typed twice is extra keys, and misses nothing" {
-  ended = review.of(attempt_at(flash_line, flash_line.replace("shelf", "shelf shelf")))
+  ended = review.of(attempt_at(eight_reordered, eight_reordered.replace("shelf", "shelf shelf")))
   expect ended.accuracy() == 86 and ended.missed.is_empty()
   expect ended.mistakes().map(it => it.kind) == List.filled(6, Kind.extra)
 }
@@ -223,15 +222,13 @@ test "so it does where the words are alike, or are the longest that there can be
   expect_end_after_added_keys("misunderstanding {spelled(due)}", [])
 }
 
-const hedge_line = "flash glad sake desk field ideas shelf hedge"
-
 test "Space or Enter ends a line with two skips in its last word, unless it's right so far" {
-  keys = hedge_line.replace("hedge", "hde")
-  expect end_of(hedge_line, keys) == keys.size
-  ended = at_enter(hedge_line, keys) else panic("Enter didn't end it")
+  keys = eight_words.replace("hedge", "hde")
+  expect end_of(eight_words, keys) == keys.size
+  ended = at_enter(eight_words, keys) else panic("Enter didn't end it")
   expect ended.accuracy() == 95 and ended.missed == ["hedge"]
   expect ended.mistakes().map(it => it.kind) == [:skipped, :skipped]
-  expect at_enter(hedge_line, hedge_line.replace("hedge", "hed")) is none
+  expect at_enter(eight_words, eight_words.replace("hedge", "hed")) is none
 }
 
 test "any two skips in the last word are all that's scored, and miss that word" (

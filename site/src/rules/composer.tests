@@ -1,7 +1,7 @@
 import ./again { after_missing }
-import ./costs { among_steady, record, short_text, usage_of }
 import ./own_text
 import ./records { Pace, Record }
+import ./samples { among_steady, record, short_text }
 import ./typing
 
 fn standing(letters: Str, pace: Pace) -> Standing {

@@ -1,26 +1,10 @@
 import random
 import ./own_text
 import ./records { Record }
+import ./samples { among_steady, record, short_text }
 import ./typing
 
-// It has 100 words.
-pub const short_text =
-  "the ".repeat(60) + "other ".repeat(20) + "kubernetes ".repeat(18) + "pizza pizza"
-
-pub fn record(letters: Str, gap: Int, slips: Int = 0, tries: Int = 3) -> Record {
-  Record {
-    pair: typing.pair(letters),
-    gaps: [gap; 3],
-    tries: List.filled_by(tries, at => at < slips),
-  }
-}
-
-// Enough steady pairs to make the usual time 100 ms, and then these.
-pub fn among_steady(others: [Record]) -> List<Record> {
-  ["as", "sd", "df", "jk"].map(it => Record { pair: typing.pair(it), gaps: [100; 9] }) + others
-}
-
-pub fn usage_of(text: Str) -> Usage {
+fn usage_of(text: Str) -> Usage {
   usage_in(own_text.read(text) catch _ { panic("the text was refused") }) else panic("no words")
 }
 

@@ -1,14 +1,15 @@
 import random { Rng }
 import ./lesson
 import ./review
+import ./samples { eight_reordered, eight_words }
 import ./typing { Slip, attempt_at, with_slip }
-
-pub const case_line = "flash desk ideas shelf glad field sake hedge"
 
 fn missed_in(line: Str, keys: Str) -> Text { review.of(attempt_at(line, keys)).missed.join(" ") }
 
 // The words that are missed if one part of the line is typed as these keys, and the rest rightly.
-fn missed_by(part: Str, keys: Str) -> Text { missed_in(case_line, case_line.replace(part, keys)) }
+fn missed_by(part: Str, keys: Str) -> Text {
+  missed_in(eight_words, eight_words.replace(part, keys))
+}
 
 test missed_by {
   "desk", "desk"               => ""
@@ -47,7 +48,7 @@ test missed_by {
 test "letters that are added to a word and erased miss that word alone" {
   expect missed_by("flash", each("flashes<<", "flashed<<", "flashed <<<")) == "flash"
 
-  line = "desk sake hedge glad shelf field ideas flash"
+  line = eight_reordered
   expect missed_in(line, line.replace("hedge", "hedges<")) == "hedge"
   expect missed_in(line, line.replace("hedge", "hedgegl<<")) == ""
   expect missed_in(line, line.replace("desk", "desks<")) == ""
@@ -73,7 +74,7 @@ test "leaving out a word misses only that one, even if it's mended" {
 
 // README.md gives this as a limit.
 test "an extra key at a word's end hides a skip of the next word's first letter" {
-  mended = review.of(attempt_at(case_line, case_line.replace("glad field", "gladk i<field")))
+  mended = review.of(attempt_at(eight_words, eight_words.replace("glad field", "gladk i<field")))
   expect mended.mistakes().map(it => it.kind) == [:extra] and mended.missed == ["glad"]
   expect missed_by("glad field", "gladk ield") == "field"
 }

@@ -1,4 +1,4 @@
-pub const odd_line = `"Well-known," I said. Don't e-mail ann@example.com (or CAFÉ mp3)—the Kubernetes cluster's down! internationalization`
+import ./samples { odd_line }
 
 fn listed(text: Str) -> Text { words_in(text).join(" ") }
 

@@ -1,12 +1,11 @@
 import json
-import test_tabs { BrowserTab, css, open_blank_tab, open_tab, role, wait }
+import test_tabs { BrowserTab, css, open_blank_tab, open_tab, role }
 import ../at_the_page {
-  copy_line, give_text, known_typist, open_with, remove_text, saved_profile, shown_line, writer,
-  type_keys, is_saved_anywhere,
+  copy_line, give_text, is_saved_anywhere, known_typist, open_with, remove_text, saved_profile,
+  shown_line, type_keys, writer,
 }
-import ../rules/costs { short_text }
 import ../rules/lesson
-import ../rules/own_text { odd_line }
+import ../rules/samples { odd_line, short_text }
 
 with test_tabs
 

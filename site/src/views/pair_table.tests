@@ -2,7 +2,7 @@ import test_tabs { css, open_tab }
 import ../at_the_page {
   give_text, known_typist, open_with, remove_text, saved_profile, shown_line, type_keys, writer,
 }
-import ../rules/costs { short_text }
+import ../rules/samples { short_text }
 
 test "the table has every pair, and any of them can be found and drilled" with test_tabs {
   tab = open_with(known_typist())

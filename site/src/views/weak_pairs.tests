@@ -2,8 +2,8 @@ import test_tabs { BrowserTab, css, open_tab }
 import ../at_the_page {
   copy_line, give_text, known_typist, open_with, remove_text, saved_profile, shown_line, writer,
 }
-import ../rules/costs { among_steady, record, short_text }
 import ../rules/profile { Profile }
+import ../rules/samples { among_steady, record, short_text }
 
 with test_tabs
 
