@@ -2,7 +2,8 @@ import json
 import random
 import test_tabs { BrowserTab, css, open_blank_tab, open_tab, wait }
 import ./at_the_page {
-  copy_line, give_text, known_typist, open_with, saved_profile, shown_line, type_keys,
+  copy_line, expect_one_pair_untimed, forget_typing, give_text, known_typist, open_with,
+  saved_profile, shown_line, type_keys,
 }
 import ./rules/lesson { Lesson }
 import ./rules/profile { Profile }
@@ -132,9 +133,7 @@ test "neither a pause nor a moment away is recorded" {
   }
 
   type_keys(tab, concat([line.bytes[1..], " "]))
-  records = saved_profile(tab).records
-  gaps = records.flat_map(it => it.gaps)
-  expect gaps.all(gap => gap == 100) and gaps.size == records.sum(it => it.tries.size) - 1
+  expect_one_pair_untimed(tab)
 }
 
 test "a mistake that's erased still counts, unless the line is started over" {
@@ -324,8 +323,7 @@ test "forgetting asks first, and then goes back to the first keys" {
   tab.click("Forget my typing")
   tab.click("Cancel")
   expect saved_profile(tab).lines_typed == 3 and tab.is_visible(css(".strip"))
-  tab.click("Forget my typing")
-  tab.click("Forget it")
+  forget_typing(tab)
   expect saved_profile(tab) == Profile {} and not tab.is_visible(css(".strip"))
   expect uses_only(shown_line(tab), "asdfghjklei ")
 }

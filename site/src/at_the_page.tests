@@ -1,6 +1,6 @@
 // Helpers for the page's tests.
 import json
-import test_tabs { BrowserTab, TabStorageArea, css, open_blank_tab, wait }
+import test_tabs { BrowserTab, TabStorageArea, css, open_blank_tab, open_tab, wait }
 import ./rules/profile { Profile }
 import ./rules/records { Record }
 import ./rules/samples { among_steady, record }
@@ -40,9 +40,26 @@ pub fn open_with(typist: Profile) -> BrowserTab {
   tab
 }
 
+pub fn open_in_chromium(typist: Profile? = none) -> BrowserTab {
+  tab = if typist is some(saved) { open_with(saved) } else { open_tab("/") }
+
+  // Asking for a box moves the test to Chromium, whose focus, cursor and selection are the real
+  // ones.
+  _ = tab.bounding_box("Your copy")
+  tab
+}
+
 pub fn saved_profile(tab: BrowserTab) -> Profile {
   text = tab.stored(:local, "profile") else return Profile {}
   json.try_decode<Profile>(text) else panic("the saved profile can't be read")
+}
+
+// Every other try has the 100 ms that `type_keys` takes.
+pub fn expect_one_pair_untimed(tab: BrowserTab) {
+  records = saved_profile(tab).records
+  gaps = records.flat_map(it => it.gaps)
+  expect gaps.max() == 100 and gaps.min() == 100
+  expect gaps.size == records.sum(it => it.tries.size) - 1
 }
 
 pub fn is_saved_anywhere(tab: BrowserTab, word: Str) -> Bool {
@@ -62,6 +79,11 @@ pub fn remove_text(tab: BrowserTab) {
   tab.click("Remove my text")
 }
 
+pub fn forget_typing(tab: BrowserTab) {
+  tab.click("Forget my typing")
+  tab.click("Forget it")
+}
+
 pub fn shown_line(tab: BrowserTab) -> Text { tab.texts(css("#original"))[0] }
 
 // Presses a key every 100 ms, which is 120 words a minute.
@@ -73,6 +95,31 @@ pub fn type_keys(tab: BrowserTab, keys: [u8]) {
 }
 
 pub fn copy_line(tab: BrowserTab) { type_keys(tab, "{shown_line(tab)} ") }
+
+pub fn shown_words(tab: BrowserTab) -> List<Text> {
+  shown_line(tab).words().list().map(it => "{it}")
+}
+
+// Copies the line, with a wrong first letter in each of these words.
+pub fn miss(tab: BrowserTab, words: [Text]) {
+  keys =
+    shown_words(tab).map(it => if words.has(it) { "1" + it.bytes[1..].utf8_lossy() } else { it })
+  type_keys(tab, keys.join(" ") + " ")
+}
+
+// Misses the line's second word, and returns it.
+pub fn miss_a_word(tab: BrowserTab) -> Text {
+  word = shown_words(tab)[1]
+  miss(tab, [word])
+  expect_again(tab, word)
+  word
+}
+
+pub fn expect_again(tab: BrowserTab, words: Str) {
+  expect tab.texts(css(".again")) == ["Again: {words}"] and shown_line(tab).starts_with("{words} ")
+}
+
+pub fn has_again(tab: BrowserTab) -> Bool { tab.has_text(css(".practice"), "Again") }
 
 // An element's inline style, as in "left:30% width:5%".
 pub fn style_of(tab: BrowserTab, selector: Str) -> Text {

@@ -1,41 +1,13 @@
 // Missed words, as the page shows them.
-import test_tabs { BrowserTab, css, in_row, open_tab }
+import test_tabs { css, in_row, open_tab }
 import ./at_the_page {
-  copy_line, give_text, is_saved_anywhere, known_typist, open_with, remove_text, saved_profile,
-  shown_line, type_keys,
+  copy_line, expect_again, forget_typing, give_text, has_again, is_saved_anywhere, known_typist,
+  miss, miss_a_word, open_with, remove_text, saved_profile, shown_line, shown_words, type_keys,
 }
 import ./rules/profile { Profile }
 import ./rules/samples { eight_words }
 
 with test_tabs
-
-fn shown_words(tab: BrowserTab) -> List<Text> { shown_line(tab).words().list().map(it => "{it}") }
-
-// Copies the line, with a wrong first letter in each of these words.
-fn miss(tab: BrowserTab, words: [Text]) {
-  keys =
-    shown_words(tab).map(it => if words.has(it) { "1" + it.bytes[1..].utf8_lossy() } else { it })
-  type_keys(tab, keys.join(" ") + " ")
-}
-
-// Misses the line's second word, and returns it.
-pub fn miss_a_word(tab: BrowserTab) -> Text {
-  word = shown_words(tab)[1]
-  miss(tab, [word])
-  expect_again(tab, word)
-  word
-}
-
-pub fn expect_again(tab: BrowserTab, words: Str) {
-  expect tab.texts(css(".again")) == ["Again: {words}"] and shown_line(tab).starts_with("{words} ")
-}
-
-pub fn has_again(tab: BrowserTab) -> Bool { tab.has_text(css(".practice"), "Again") }
-
-pub fn forget_typing(tab: BrowserTab) {
-  tab.click("Forget my typing")
-  tab.click("Forget it")
-}
 
 test "a word with a wrong first letter comes back once, and is timed and scored like any other" {
   tab = open_tab("/")

@@ -2,9 +2,9 @@
 import json
 import test_tabs { BrowserTab, TabStorageArea, css, open_blank_tab, open_tab }
 import ./at_the_page {
-  copy_line, give_text, is_saved_anywhere, known_typist, open_with, shown_line, type_keys,
+  copy_line, expect_again, forget_typing, give_text, has_again, is_saved_anywhere, known_typist,
+  miss_a_word, open_with, shown_line, type_keys,
 }
-import ./coming_back { expect_again, forget_typing, has_again, miss_a_word }
 import ./rules/profile { Profile }
 import ./rules/samples { eight_words }
 

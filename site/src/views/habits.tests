@@ -1,6 +1,6 @@
 import test_tabs { BrowserTab, css, open_blank_tab }
 import ../at_the_page {
-  copy_line, known_typist, open_with, saved_profile, shown_line, style_of, type_keys,
+  copy_line, forget_typing, known_typist, open_with, saved_profile, shown_line, style_of, type_keys,
 }
 import ../rules/profile { Profile }
 
@@ -88,8 +88,7 @@ test "an earlier save opens with all that it had, and its keys have no tries" wi
 
   expected = double_every_a(tab)
   expect named_for_slips(tab) == expected
-  tab.click("Forget my typing")
-  tab.click("Forget it")
+  forget_typing(tab)
   expect saved_profile(tab) == Profile {}
   copy_line(tab)
   expect named_for_slips(tab).is_empty()

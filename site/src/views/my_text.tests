@@ -1,8 +1,8 @@
 import json
 import test_tabs { BrowserTab, css, open_blank_tab, open_tab, role }
 import ../at_the_page {
-  copy_line, give_text, is_saved_anywhere, known_typist, open_with, remove_text, saved_profile,
-  shown_line, type_keys, writer,
+  copy_line, expect_one_pair_untimed, forget_typing, give_text, is_saved_anywhere, known_typist,
+  open_in_chromium, open_with, remove_text, saved_profile, shown_line, type_keys, writer,
 }
 import ../rules/lesson
 import ../rules/samples { odd_line, short_text }
@@ -79,8 +79,7 @@ test "a line that ends in one tab doesn't undo the text that was given in anothe
 
 test "cancelling leaves the line and the copy, and the pair that was split gains no time" {
   set_time_limit(120s)
-  tab = open_tab("/")
-  _ = tab.bounding_box("Your copy")  // This moves the test to Chromium, for the real focus.
+  tab = open_in_chromium()
   line = shown_line(tab).bytes
   var half = line.size / 2
   while line[half - 1] == ' ' or line[half] == ' ' { half += 1 }
@@ -93,18 +92,15 @@ test "cancelling leaves the line and the copy, and the pair that was split gains
   expect tab.is_focused("Your copy") and not is_saved_anywhere(tab, "hello")
 
   type_keys(tab, concat([line[half..], " "]))
-  typist = saved_profile(tab)
-  gaps = typist.records.flat_map(it => it.gaps)
-  expect typist.scores.map(it => it.accuracy) == [100]
-  expect gaps.all(gap => gap == 100) and gaps.size == typist.records.sum(it => it.tries.size) - 1
+  expect saved_profile(tab).scores.map(it => it.accuracy) == [100]
+  expect_one_pair_untimed(tab)
 }
 
 test "forgetting erases the text, even if nothing has been typed" {
   tab = open_tab("/")
   expect tab.is_disabled("Forget my typing")
   give_text(tab, short_text)
-  tab.click("Forget my typing")
-  tab.click("Forget it")
+  forget_typing(tab)
   tab.reload()
   expect size_shown(tab).is_empty() and not is_saved_anywhere(tab, "kubernetes")
 }
@@ -122,8 +118,7 @@ test "a damaged text is ignored, and forgetting leaves no copy of it" {
   )
   tab.reload()
   expect size_shown(tab).is_empty() and tab.texts(css(".totals dd"))[2] == "2"
-  tab.click("Forget my typing")
-  tab.click("Forget it")
+  forget_typing(tab)
   expect not is_saved_anywhere(tab, "kubernetes")
 }
 

@@ -1,6 +1,7 @@
 import test_tabs { css, open_tab }
 import ../at_the_page {
-  give_text, known_typist, open_with, remove_text, saved_profile, shown_line, type_keys, writer,
+  give_text, known_typist, open_in_chromium, open_with, remove_text, saved_profile, shown_line,
+  type_keys, writer,
 }
 import ../rules/samples { short_text }
 
@@ -48,10 +49,7 @@ test "the example's table has no costs" with test_tabs {
 test "Space reaches the copy after a click on a plain cell, and still presses Drill"
     with test_tabs {
   set_time_limit(120s)
-  tab = open_with(known_typist())
-
-  // This moves the test to Chromium, whose focus is the real one.
-  _ = tab.bounding_box("Your copy")
+  tab = open_in_chromium(typist: known_typist())
   tab.click("Every pair")
   line = shown_line(tab).bytes
   first_word = line.cut(' ').0

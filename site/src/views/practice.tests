@@ -1,19 +1,14 @@
 import random
 import test_tabs { BrowserTab, css, open_tab, wait }
-import ../at_the_page { saved_profile, shown_line, type_keys }
+import ../at_the_page {
+  expect_one_pair_untimed, open_in_chromium, saved_profile, shown_line, type_keys,
+}
 import ../rules/typing { Slip, with_slip }
 
 with test_tabs
 
 const field = "Your copy"
 const must_type = "The line has to be typed, so a paste, cut or drop changes nothing."
-
-// Asking for a box moves the test to Chromium, whose cursor and selection are the real ones.
-fn open_in_chromium() -> BrowserTab {
-  tab = open_tab("/")
-  _ = tab.bounding_box(field)
-  tab
-}
 
 // Types a fresh line's first 14 characters, and returns the tab and the whole line.
 fn begin_line() -> (BrowserTab, List<u8>) {
@@ -123,9 +118,7 @@ test "a pair that cursor keys split gains no time" {
   }
 
   finish_with(tab, line[at..])
-  records = saved_profile(tab).records
-  gaps = records.flat_map(it => it.gaps)
-  expect gaps.all(gap => gap == 100) and gaps.size == records.sum(it => it.tries.size) - 1
+  expect_one_pair_untimed(tab)
 }
 
 test "a pair that Enter splits gains no time" {
@@ -135,9 +128,7 @@ test "a pair that Enter splits gains no time" {
   tab.press("enter")
   wait(600ms)
   finish_with(tab, line[1..])
-  records = saved_profile(tab).records
-  gaps = records.flat_map(it => it.gaps)
-  expect gaps.max() == 100 and gaps.size == records.sum(it => it.tries.size) - 1
+  expect_one_pair_untimed(tab)
 }
 
 test "an extra key before the first letter is marked at that letter" {
