@@ -86,6 +86,8 @@ pub fn forget_typing(tab: BrowserTab) {
 
 pub fn shown_line(tab: BrowserTab) -> Text { tab.texts(css("#original"))[0] }
 
+pub fn uses_only(line: Str, keys: Str) -> Bool { line.bytes.all(key => keys.bytes.has(key)) }
+
 // Presses a key every 100 ms, which is 120 words a minute.
 pub fn type_keys(tab: BrowserTab, keys: [u8]) {
   for key in keys {

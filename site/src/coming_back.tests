@@ -145,15 +145,3 @@ test "a missed word waits while its keys are taken away, in this tab or another"
   tab.click("Add them now")
   expect_again(tab, word)
 }
-
-test "a line with a word typed twice ends after its last word, and brings nothing back" {
-  set_time_limit(120s)
-  tab = open_tab("/")
-  give_text(tab, "{eight_words} ".repeat(15))
-  while shown_words(tab)[4] != "shelf" { tab.click("Another line") }
-  keys = shown_line(tab).replace("shelf", "shelf shelf")
-  type_keys(tab, keys)
-  expect tab.value("Your copy") == keys
-  type_keys(tab, " ")
-  expect tab.is_visible("86% right") and not has_again(tab) and tab.value("Your copy") == ""
-}

@@ -3,7 +3,7 @@ import json
 import test_tabs { BrowserTab, TabStorageArea, css, open_blank_tab, open_tab }
 import ./at_the_page {
   copy_line, expect_again, forget_typing, give_text, has_again, is_saved_anywhere, known_typist,
-  miss_a_word, open_with, shown_line, type_keys,
+  miss_a_word, open_with, saved_profile, shown_line, type_keys, uses_only,
 }
 import ./rules/profile { Profile }
 import ./rules/samples { eight_words }
@@ -32,6 +32,17 @@ fn wake(sleeper: BrowserTab, first: BrowserTab) {
   sleeper.hide()
   share_saves(first, sleeper)
   sleeper.show()
+}
+
+test "forgetting asks first, and then goes back to the first keys" {
+  tab = open_with(known_typist())
+  copy_line(tab)
+  tab.click("Forget my typing")
+  tab.click("Cancel")
+  expect saved_profile(tab).lines_typed == 3 and tab.is_visible(css(".strip"))
+  forget_typing(tab)
+  expect saved_profile(tab) == Profile {} and not tab.is_visible(css(".strip"))
+  expect uses_only(shown_line(tab), "asdfghjklei ")
 }
 
 test "an open tab gets a new line, with no old pairs and no drill" {

@@ -1,66 +1,115 @@
-// A last letter that comes after the Space which ended its line.
-import test_tabs { BrowserTab, open_tab, wait }
-import ./at_the_page { copy_line, give_text, saved_profile, shown_line, type_keys }
+// Where a line ends, and what the hint says about it.
+import test_tabs { BrowserTab, css, open_tab }
+import ./at_the_page {
+  give_text, has_again, open_with, saved_profile, shown_line, shown_words, type_keys,
+}
+import ./rules/profile { Profile }
 import ./rules/samples { eight_words }
-import ./rules/typing { Slip, with_slip }
+import ./rules/typing { one_key_over }
 
 with test_tabs
 
-// Types a line that ends in this word, with Space in place of its last letter.
-fn end_early(last_word: Str) -> BrowserTab {
+test "a line with a skip near either end can be ended, and is saved with that one mistake" {
+  set_time_limit(120s)
   tab = open_tab("/")
-  give_text(tab, "{eight_words} ".replace("flash", last_word).repeat(15))
-  while not shown_line(tab).ends_with(last_word) { tab.click("Another line") }
-  line = shown_line(tab)
-  type_keys(tab, line.first_bytes(line.size - 1) + " ")
-  expect shown_line(tab).starts_with("{last_word} ")
-  tab
-}
-
-test "a last letter that's swapped with the closing Space is one skip, and no more" {
-  set_time_limit(120s)
-  tab = end_early("flash")
-  type_keys(tab, "h")
-  expect tab.value("Your copy") == ""
-  copy_line(tab)
-  scores = saved_profile(tab).scores
-  expect scores.map(it => it.accuracy) == [97, 100] and scores[0].mistakes == [:skipped]
-}
-
-test "that letter goes into the copy after a pause, or if it begins the new line" {
-  set_time_limit(120s)
-  (word, pause, letter) = each(("flash", 1900ms, "h"), ("sales", 0ms, "s"))
-  tab = end_early(word)
-  wait(pause)
-  type_keys(tab, letter)
-  expect tab.value("Your copy") == letter
-}
-
-test "it also goes in after any other key, or a click" {
-  set_time_limit(120s)
-  tab = end_early("flash")
-  between = each("space", "backspace", "escape", "enter", "left", "f", "h", "click")
-  if between == "click" { tab.click("Your copy") } else { tab.press(between) }
-  type_keys(tab, "h")
-  expect tab.value("Your copy") == if between == "f" { "fh" } else { "h" }
-}
-
-test "one slip where two lines meet is one mistake in all" {
-  set_time_limit(120s)
-  (slip, from_end) = (Slip.all[each(0..5)], each(2, 1))
-  tab = open_tab("/")
-  line = shown_line(tab)
-  keys = with_slip(concat([line, " "]), slip, line.size - from_end)
-  if keys == concat([line, " "]) { return }  // It's a swap of a double letter.
+  var keys = shown_line(tab).into_bytes()
+  size = keys.size
+  last_space = keys.find_last(' ') else panic("a line has several words")
+  _ = keys.remove(each(0, 1, last_space, size - 2, size - 1))
   type_keys(tab, keys)
-  copy_line(tab)
-  expect saved_profile(tab).scores.map(it => it.mistakes.size) == [1, 0]
+  tab.press(each("space", "enter"))
+  expect saved_profile(tab).scores == [
+    profile.Score {
+      words_a_minute: 120,
+      accuracy: if size < 50 { 97 } else { 98 },
+      mistakes: [:skipped],
+    },
+  ]
 }
 
-// The letter that the last line lacked is then the first key of this one.
-test "a skip at one line's end and another at the next one's start are one mistake each" {
+// Finds a line whose last word is much shorter than the one before it, and leaves that one out.
+fn line_without_a_word(tab: BrowserTab) -> Text {
+  loop {
+    var words = shown_line(tab).split(' ').list().map(word => "{word}")
+    left_out = words.remove(words.size - 2)
+    last = words[words.size - 1]
+    if left_out.size >= last.size + 3 and shown_line(tab).split_text(last).list().size == 2 {
+      return words.join(" ")
+    }
+
+    tab.click("Another line")
+  }
+}
+
+test "Enter ends a line that lacks a word, and after a space the hint says so" {
   set_time_limit(120s)
-  tab = end_early(each("lease", "dedede"))
-  type_keys(tab, concat([shown_line(tab).bytes[1..], " "]))
-  expect saved_profile(tab).scores.map(it => it.mistakes) == [[:skipped], [:skipped]]
+  tab = open_with(Profile { lesson: :qxz })
+  keys = line_without_a_word(tab)
+  size = shown_line(tab).size
+  type_keys(tab, keys)
+  expect tab.has_text(css(".hint"), "after the last word")
+  if each(false, true) {
+    type_keys(tab, " ")
+    expect tab.texts(css(".hint")) == ["That was the last word, so Enter ends the line."]
+    expect saved_profile(tab).lines_typed == 0
+  }
+
+  tab.press("enter")
+  expect saved_profile(tab).scores == [
+    profile.Score {
+      words_a_minute: 120,
+      accuracy: keys.size * 100 / size,
+      mistakes: List.filled(size - keys.size, :skipped),
+    },
+  ]
+  expect tab.value("Your copy") == "" and tab.has_text(css(".hint"), "after the last word")
+}
+
+test "the hint about Enter shows just while it's true, and goes before older news" {
+  set_time_limit(120s)
+  tab = open_with(Profile { lesson: :qxz })
+  type_keys(tab, line_without_a_word(tab) + " 1")
+  expect tab.has_text(css(".hint"), "after the last word")
+  tab.press("enter")
+  expect tab.has_text(css(".hint"), "more of the line")
+  tab.press("backspace")
+  expect tab.has_text(css(".hint"), "Enter ends the line")
+  tab.paste("Your copy", "s")
+  expect tab.has_text(css(".hint"), "has to be typed")
+  tab.press("shift")
+  expect tab.has_text(css(".hint"), "Enter ends the line")
+  tab.press("escape")
+  expect tab.has_text(css(".hint"), "after the last word")
+}
+
+test "a line with a word typed twice ends after its last word, and brings nothing back" {
+  set_time_limit(120s)
+  tab = open_tab("/")
+  give_text(tab, "{eight_words} ".repeat(15))
+  while shown_words(tab)[4] != "shelf" { tab.click("Another line") }
+  keys = shown_line(tab).replace("shelf", "shelf shelf")
+  type_keys(tab, keys)
+  expect tab.value("Your copy") == keys
+  type_keys(tab, " ")
+  expect tab.is_visible("86% right") and not has_again(tab) and tab.value("Your copy") == ""
+}
+
+test "nonsense isn't counted" {
+  tab = open_tab("/")
+  wrong_words = shown_line(tab).bytes.map(key => if key == ' ' { key } else { '1' })
+
+  // A held key reads as one letter doubled many times, so it only ends the line by filling the
+  // field.
+  held_key = List.filled(80, u8('1'))
+  type_keys(tab, if each(true, false) { wrong_words } else { held_key })
+  tab.press("space")
+  expect tab.has_text(css(".hint"), "too far from the line") and saved_profile(tab).lines_typed == 0
+}
+
+test "a line typed with the hands one key over ends at its last word, and the hint says why" {
+  tab = open_tab("/")
+  type_keys(tab, one_key_over(shown_line(tab), [:left, :right]))
+  tab.press(each("space", "enter"))
+  expect tab.has_text(css(".hint"), "Are your hands on F and J?")
+  expect tab.value("Your copy") == "" and saved_profile(tab).lines_typed == 0
 }

@@ -1,7 +1,7 @@
 import random
 import test_tabs { BrowserTab, css, open_tab, wait }
 import ../at_the_page {
-  expect_one_pair_untimed, open_in_chromium, saved_profile, shown_line, type_keys,
+  copy_line, expect_one_pair_untimed, open_in_chromium, saved_profile, shown_line, type_keys,
 }
 import ../rules/typing { Slip, with_slip }
 
@@ -26,6 +26,12 @@ fn click_copy_at(tab: BrowserTab, x: F64) {
   tab.point_at(field, x, 20.0)
   tab.pointer_down()
   tab.pointer_up()
+}
+
+test "typing goes to the field from elsewhere on the page" {
+  tab = open_tab("/")
+  tab.press_in("Another line", "s")
+  expect tab.is_focused("Your copy") and tab.value("Your copy") == "s"
 }
 
 test "typing goes on after a click on the copy's first word" {
@@ -106,6 +112,29 @@ test "Backspace takes off the last character, wherever the cursor is" {
   expect accuracies(tab) == [100]
 }
 
+test "neither a pause nor a moment away is recorded" {
+  tab = open_tab("/")
+  line = shown_line(tab)
+  type_keys(tab, line.bytes[..1])
+  match each("pause", "other tab", "shortcut", "other control") {
+    "pause" => wait(2s)
+    "shortcut" => tab.press("ctrl+b")
+    "other tab" => {
+      tab.hide()
+      wait(400ms)
+      tab.show()
+    }
+    else => {
+      tab.focus("Another line")
+      wait(400ms)
+      tab.focus("Your copy")
+    }
+  }
+
+  type_keys(tab, concat([line.bytes[1..], " "]))
+  expect_one_pair_untimed(tab)
+}
+
 test "a pair that cursor keys split gains no time" {
   set_time_limit(120s)
   (tab, line) = begin_line()
@@ -131,6 +160,16 @@ test "a pair that Enter splits gains no time" {
   expect_one_pair_untimed(tab)
 }
 
+test "after a skipped letter, the caret keeps its place and just one letter is marked" {
+  tab = open_tab("/")
+  line = shown_line(tab)
+  type_keys(tab, line.bytes[1..20])
+  expect tab.count(css("#original .missed")) == 1
+  expect tab.attribute(css("#original span:nth-child(21)"), "class")?.contains("caret") == true
+  type_keys(tab, concat([line.bytes[20..], " "]))
+  expect saved_profile(tab).scores[0].mistakes == [:skipped]
+}
+
 test "an extra key before the first letter is marked at that letter" {
   tab = open_tab("/")
   type_keys(tab, concat(["1", shown_line(tab).bytes[..9]]))
@@ -150,6 +189,28 @@ test "each kind of slip is marked in the line, wherever it comes" {
     type_keys(tab, keys)
     expect tab.count(css("#original .missed")) == if slip == :swap { 2 } else { 1 }
   }
+}
+
+test "a mistake that's erased still counts, unless the line is started over" {
+  tab = open_tab("/")
+  type_keys(tab, "zz")
+  tab.press("escape")
+  type_keys(tab, "1")
+  tab.press("backspace")
+  copy_line(tab)
+  expect saved_profile(tab).scores[0].mistakes == [:wrong]
+}
+
+test "a paste is turned down, a capital is forgiven, and Enter doesn't end a line early" {
+  tab = open_tab("/")
+  tab.paste("Your copy", shown_line(tab))
+  expect tab.value("Your copy") == ""
+  tab.type("Your copy", "Aé")
+  tab.press("enter")
+  expect tab.value("Your copy") == "a?" and tab.has_text(css(".hint"), "more of the line")
+  expect saved_profile(tab).lines_typed == 0
+  tab.press("s")
+  expect tab.has_text(css(".hint"), "after the last word")
 }
 
 test "a paste changes nothing, and the hint says why until the next key" {

@@ -1,9 +1,10 @@
-import test_tabs { BrowserTab, css, open_tab }
+import test_tabs { BrowserTab, css, open_tab, wait }
 import ../at_the_page {
-  copy_line, give_text, known_typist, open_with, remove_text, saved_profile, shown_line, writer,
+  copy_line, give_text, known_typist, open_with, remove_text, saved_profile, shown_line, type_keys,
+  writer,
 }
 import ../rules/profile { Profile }
-import ../rules/samples { among_steady, record, short_text }
+import ../rules/samples { among_steady, eight_words, record, short_text }
 
 with test_tabs
 
@@ -62,6 +63,20 @@ test "only introduced keys are lit, and only their pairs can be drilled" {
   expect tab.texts(css(".introduced")).join("") == "wertyuiopasdfghjklcnm"
   expect not tab.is_visible("Drill br") and not tab.is_visible("Stop drilling")
   expect not shown_line(tab).contains("b")
+}
+
+test "a pair that's both error-prone and a suspect is named once" {
+  set_time_limit(120s)
+  tab = open_tab("/")
+  give_text(tab, "{eight_words} ".repeat(15))
+  line = shown_line(tab)
+  for at, key in concat([line, " "]) {
+    if at > 0 and line.bytes[at - 1..].starts_with("sk") { wait(100ms) }
+    type_keys(tab, [key])
+  }
+
+  type_keys(tab, shown_line(tab).replace("sk", "sj") + " ")
+  expect tab.texts(css(".focus")) == ["This line works on sk"]
 }
 
 fn listed_pairs(tab: BrowserTab) -> Text { tab.texts(css(".weak-pairs .pair")).join(" ") }

@@ -1,0 +1,40 @@
+// Saving results from two tabs, and with a save that's damaged or storage that's full.
+import test_tabs { css, open_blank_tab, open_tab }
+import ./at_the_page { copy_line, known_typist, open_with, saved_profile, shown_line, type_keys }
+
+with test_tabs
+
+test "two tabs that are both partway through a line lose neither" {
+  (one, other) = (open_tab("/"), open_tab("/"))
+  line = shown_line(one)
+  type_keys(one, line.bytes[..9])
+  copy_line(other)
+  type_keys(one, concat([line.bytes[9..], " "]))
+  expect saved_profile(one).scores.map(it => it.accuracy) == [100, 100]
+}
+
+test "a damaged save starts afresh" {
+  tab = open_blank_tab()
+  tab.store(:local, "profile", `{"records":[{"pair":{"from":1,"to":2}}]}`)
+  tab.visit("/")
+  copy_line(tab)
+  expect saved_profile(tab).lines_typed == 1
+}
+
+test "practice goes on when nothing can be saved" {
+  tab = open_tab("/")
+  tab.set_storage_full(true)
+  line = shown_line(tab)
+  copy_line(tab)
+  expect shown_line(tab) != line and tab.is_visible("100% right")
+}
+
+test "results that couldn't be saved outlast a look at another tab" {
+  tab = open_with(known_typist())
+  tab.set_storage_full(true)
+  copy_line(tab)
+  expect tab.texts(css(".totals dd"))[2] == "3"
+  tab.hide()
+  tab.show()
+  expect tab.texts(css(".totals dd"))[2] == "3"
+}
