@@ -49,6 +49,25 @@ pub fn open_in_chromium(typist: Profile? = none) -> BrowserTab {
   tab
 }
 
+// Opens the page at a line that has these words, in an order that ends like this.
+pub fn open_at_line(words: Str, ending: Str) -> BrowserTab {
+  tab = open_tab("/")
+  tab.click("All keys")
+  give_text(tab, "{words} ".repeat(15))
+  while not shown_line(tab).ends_with(ending) { tab.click("Another line") }
+  tab
+}
+
+// Types a line, damages its save, and reloads.
+pub fn open_with_save_cut_short() -> BrowserTab {
+  tab = open_tab("/")
+  copy_line(tab)
+  saved = tab.stored(:local, "profile") else panic("a line was recorded")
+  tab.store(:local, "profile", saved.first_bytes(saved.size - 9))
+  tab.reload()
+  tab
+}
+
 pub fn saved_profile(tab: BrowserTab) -> Profile {
   text = tab.stored(:local, "profile") else return Profile {}
   json.try_decode<Profile>(text) else panic("the saved profile can't be read")
@@ -86,13 +105,22 @@ pub fn forget_typing(tab: BrowserTab) {
 
 pub fn shown_line(tab: BrowserTab) -> Text { tab.texts(css("#original"))[0] }
 
+pub fn totals(tab: BrowserTab) -> List<Text> { tab.texts(css(".totals dd")) }
+
+// The figures at the top of Your last line.
+pub fn verdict(tab: BrowserTab) -> List<Text> { tab.texts(css(".verdict li")) }
+
 pub fn uses_only(line: Str, keys: Str) -> Bool { line.bytes.all(key => keys.bytes.has(key)) }
 
-// Presses a key every 100 ms, which is 120 words a minute.
+// Presses a key every 100 ms, which is 120 words a minute. A < is Backspace.
 pub fn type_keys(tab: BrowserTab, keys: [u8]) {
   for key in keys {
     wait(100ms)
-    tab.press(if key == ' ' { "space" } else { "{Char(key)}" })
+    tab.press(match key {
+      ' ' => "space"
+      '<' => "backspace"
+      else => "{Char(key)}"
+    })
   }
 }
 

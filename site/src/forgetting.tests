@@ -3,7 +3,8 @@ import json
 import test_tabs { BrowserTab, TabStorageArea, css, open_blank_tab, open_tab }
 import ./at_the_page {
   copy_line, expect_again, forget_typing, give_text, has_again, is_saved_anywhere, known_typist,
-  miss_a_word, open_with, saved_profile, shown_line, type_keys, uses_only,
+  miss_a_word, open_with, open_with_save_cut_short, saved_profile, shown_line, totals, type_keys,
+  uses_only, verdict,
 }
 import ./rules/profile { Profile }
 import ./rules/samples { eight_words }
@@ -52,6 +53,15 @@ test "an open tab gets a new line, with no old pairs and no drill" {
   forget_typing(first)
   expect shown_line(second) != line
   expect second.texts(css(".focus")) == ["Looking for your slow pairs"]
+}
+
+test "only the tab that forgets loses its last line, and shows the example again" {
+  (first, second) = (open_tab("/"), open_tab("/"))
+  for it in [first, second] { copy_line(it) }
+  forget_typing(first)
+  expect first.is_visible("An example keyboard") and not first.is_visible(css(".strip"))
+  expect totals(second)[2] == "0" and second.is_visible("Your keyboard")
+  expect verdict(second) == ["120 wpm", "100% right"] and second.is_visible(css(".strip"))
 }
 
 test "a tab that was away loses its missed words, though a line has been recorded since" {
@@ -120,11 +130,7 @@ test "giving the same text again leaves a second tab alone" {
 }
 
 test "forgetting leaves no times from a save that was cut short" {
-  tab = open_tab("/")
-  copy_line(tab)
-  saved = tab.stored(:local, "profile") else panic("a line was recorded")
-  tab.store(:local, "profile", saved.first_bytes(saved.size - 9))
-  tab.reload()
+  tab = open_with_save_cut_short()
   copy_line(tab)
   expect is_saved_anywhere(tab, "gaps")
   forget_typing(tab)

@@ -1,6 +1,6 @@
 // A last letter that comes after the Space which ended its line.
 import test_tabs { BrowserTab, open_tab, wait }
-import ./at_the_page { copy_line, give_text, saved_profile, shown_line, type_keys }
+import ./at_the_page { copy_line, give_text, open_at_line, saved_profile, shown_line, type_keys }
 import ./rules/samples { eight_words }
 import ./rules/typing { Slip, with_slip }
 
@@ -63,4 +63,23 @@ test "a skip at one line's end and another at the next one's start are one mista
   tab = end_early(each("lease", "dedede"))
   type_keys(tab, concat([shown_line(tab).bytes[1..], " "]))
   expect saved_profile(tab).scores.map(it => it.mistakes) == [[:skipped], [:skipped]]
+}
+
+fn times_of(tab: BrowserTab, letters: Str) -> Int {
+  saved_profile(tab).records.filter(it => it.pair.letters() == letters).sum(it => Int(it.gaps.size))
+}
+
+test "a letter that's put back is untimed, and the keys after it are timed as usual" {
+  set_time_limit(120s)
+  tab = open_at_line(eight_words, "sake hedge")
+  type_keys(tab, shown_line(tab).replace("hedge", "hedg e"))
+  expect shown_line(tab).starts_with("hedge ") and tab.value("Your copy") == ""
+  type_keys(tab, "d")
+  expect tab.value("Your copy") == "ed"
+
+  split: List<Text> = ["ed", "dg", "ge"]
+  earlier = split.map(it => times_of(tab, it))
+  type_keys(tab, concat([shown_line(tab).bytes[3..], " "]))
+  expect saved_profile(tab).scores[1].mistakes == [:skipped]
+  expect split.map(it => times_of(tab, it)) == [earlier[0], earlier[1] + 1, earlier[2] + 1]
 }

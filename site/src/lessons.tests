@@ -46,6 +46,7 @@ test "keys that another tab adds wait for the next line, so the copy isn't lost"
   expect shown_line(tab) == line and tab.value("Your copy") == line.first_bytes(9)
   type_keys(tab, concat([line.bytes[9..], " "]))
   expect tab.is_visible("New keys: R T")
+  expect tab.is_visible("Next keys: N O, after 2 more lines at 95%")
 }
 
 test "a tab that slept while keys were taken away drops them when it wakes" {

@@ -1,7 +1,8 @@
 // Where a line ends, and what the hint says about it.
 import test_tabs { BrowserTab, css, open_tab }
 import ./at_the_page {
-  give_text, has_again, open_with, saved_profile, shown_line, shown_words, type_keys,
+  expect_again, give_text, has_again, open_at_line, open_with, saved_profile, shown_line,
+  shown_words, type_keys, verdict,
 }
 import ./rules/profile { Profile }
 import ./rules/samples { eight_words }
@@ -92,6 +93,26 @@ test "a line with a word typed twice ends after its last word, and brings nothin
   expect tab.value("Your copy") == keys
   type_keys(tab, " ")
   expect tab.is_visible("86% right") and not has_again(tab) and tab.value("Your copy") == ""
+}
+
+test "Space ends a copy with added letters if it's also within two mistakes of the line" {
+  set_time_limit(120s)
+  tab = open_at_line("glade desks flashes ideas field shelf wash ring", "wash ring")
+  type_keys(tab, shown_line(tab).replace("wash ring", "washing "))
+  expect verdict(tab)[1..] == ["95% right", "2 × skipped"]
+  expect_again(tab, "ring")
+}
+
+test "Enter doesn't end a line that lacks a word until its last word is right" {
+  set_time_limit(120s)
+  tab = open_at_line(eight_words, "sake hedge")
+  type_keys(tab, shown_line(tab).replace("sake hedge", "hedgr "))
+  tab.press("enter")
+  expect saved_profile(tab).lines_typed == 0 and tab.has_text(css(".hint"), "more of the line")
+  type_keys(tab, "<<e")
+  tab.press("enter")
+  expect verdict(tab)[1..] == ["88% right", "5 × skipped"]
+  expect_again(tab, "sake")
 }
 
 test "nonsense isn't counted" {

@@ -1,6 +1,9 @@
 // Saving results from two tabs, and with a save that's damaged or storage that's full.
-import test_tabs { css, open_blank_tab, open_tab }
-import ./at_the_page { copy_line, known_typist, open_with, saved_profile, shown_line, type_keys }
+import test_tabs { open_blank_tab, open_tab }
+import ./at_the_page {
+  copy_line, known_typist, open_with, open_with_save_cut_short, saved_profile, shown_line, totals,
+  type_keys,
+}
 
 with test_tabs
 
@@ -21,6 +24,14 @@ test "a damaged save starts afresh" {
   expect saved_profile(tab).lines_typed == 1
 }
 
+test "after a save that was cut short the page is a newcomer's, until a line is typed" {
+  tab = open_with_save_cut_short()
+  expect tab.is_visible("An example keyboard") and totals(tab)[2] == "0"
+  expect tab.is_disabled("Forget my typing")
+  copy_line(tab)
+  expect tab.is_enabled("Forget my typing") and totals(tab)[2] == "1"
+}
+
 test "practice goes on when nothing can be saved" {
   tab = open_tab("/")
   tab.set_storage_full(true)
@@ -33,8 +44,8 @@ test "results that couldn't be saved outlast a look at another tab" {
   tab = open_with(known_typist())
   tab.set_storage_full(true)
   copy_line(tab)
-  expect tab.texts(css(".totals dd"))[2] == "3"
+  expect totals(tab)[2] == "3"
   tab.hide()
   tab.show()
-  expect tab.texts(css(".totals dd"))[2] == "3"
+  expect totals(tab)[2] == "3"
 }

@@ -1,6 +1,7 @@
 import test_tabs { BrowserTab, css, open_blank_tab }
 import ../at_the_page {
-  copy_line, forget_typing, known_typist, open_with, saved_profile, shown_line, style_of, type_keys,
+  copy_line, forget_typing, known_typist, open_with, saved_profile, shown_line, style_of, totals,
+  type_keys,
 }
 import ../rules/profile { Profile }
 
@@ -76,7 +77,7 @@ test "an earlier save opens with all that it had, and its keys have no tries" wi
   tab.store(:local, "profile", earlier_save)
   tab.visit("/")
   expect tab.is_visible("All 26 letters are in use")
-  expect tab.texts(css(".totals dd")) == ["60", "95%", "2"]
+  expect totals(tab) == ["60", "95%", "2"]
   expect tab.is_visible("Drill ho") and tab.is_visible("Drill al")
   expect named_for_slips(tab).is_empty()
 

@@ -1,5 +1,5 @@
 import test_tabs { css, open_tab, wait }
-import ../at_the_page { shown_line, style_of, type_keys }
+import ../at_the_page { shown_line, style_of, type_keys, verdict }
 import ../rules/review
 import ../rules/typing { attempt_at }
 
@@ -19,8 +19,7 @@ test "the last line shows its mistake and its slow movement" with test_tabs {
 
   speed = F64(12_000 * end) / F64(100 * end + 140)
   accuracy = 100 * end / line.size
-  expect tab.texts(css(".verdict li"))
-    == ["{speed.to_fixed(0)} wpm", "{accuracy}% right", "1 × swapped"]
+  expect verdict(tab) == ["{speed.to_fixed(0)} wpm", "{accuracy}% right", "1 × swapped"]
   expect tab.texts(css(".mistake .due")) == [line[..2].utf8_lossy()]
   expect tab.texts(css(".mistake .got")) == [line[..2].reversed().utf8_lossy()]
   expect tab.attribute(css(".strip .lagging"), "data-tip")
@@ -40,7 +39,7 @@ test "an erased mistake and one that's left in are each marked in their own way"
   tab.press("backspace")
   type_keys(tab, concat([line[erased..left], "1", line[left + 1..], " "]))
 
-  expect tab.texts(css(".verdict li"))[2..] == ["2 × wrong key", "You erased 1 of these."]
+  expect verdict(tab)[2..] == ["2 × wrong key", "You erased 1 of these."]
   expect tab.count(css(".strip .erased")) == 1 and tab.count(css(".strip .mistake")) == 1
   expect tab.texts(css("{step_at(line, left)}.mistake .got")) == ["1"]
   place = "{step_at(line, erased)}.retyped"

@@ -1,11 +1,12 @@
 import json
 import test_tabs { BrowserTab, css, open_blank_tab, open_tab, role }
 import ../at_the_page {
-  copy_line, expect_one_pair_untimed, forget_typing, give_text, is_saved_anywhere, known_typist,
-  open_in_chromium, open_with, remove_text, saved_profile, shown_line, type_keys, writer,
+  copy_line, expect_one_pair_untimed, forget_typing, give_text, has_again, is_saved_anywhere,
+  known_typist, open_at_line, open_in_chromium, open_with, remove_text, saved_profile, shown_line,
+  totals, type_keys, verdict, writer,
 }
 import ../rules/lesson
-import ../rules/samples { odd_line, short_text }
+import ../rules/samples { eight_words, odd_line, short_text }
 
 with test_tabs
 
@@ -53,6 +54,17 @@ test "each change of text brings a new line in both tabs, and leaves the profile
     expect tab.stored(:local, "profile") == json.encode(known_typist())
     expect is_saved_anywhere(tab, "kubernetes") == (text == short_text)
   }
+}
+
+test "removing the text clears Again, and leaves Your last line as it was" {
+  set_time_limit(120s)
+  tab = open_at_line(eight_words, "sake hedge")
+  type_keys(tab, shown_line(tab).replace("desk", "sesk") + " ")
+  expect verdict(tab) == ["120 wpm", "97% right", "1 × neighboring key"] and has_again(tab)
+  last_line = css("[aria-label='Your last line']")
+  (line, shown) = (shown_line(tab), tab.texts(last_line))
+  remove_text(tab)
+  expect shown_line(tab) != line and not has_again(tab) and tab.texts(last_line) == shown
 }
 
 test "a tab that slept through a change of text follows it, and otherwise keeps its line" {
@@ -117,7 +129,7 @@ test "a damaged text is ignored, and forgetting leaves no copy of it" {
     ),
   )
   tab.reload()
-  expect size_shown(tab).is_empty() and tab.texts(css(".totals dd"))[2] == "2"
+  expect size_shown(tab).is_empty() and totals(tab)[2] == "2"
   forget_typing(tab)
   expect not is_saved_anywhere(tab, "kubernetes")
 }
@@ -137,7 +149,7 @@ test "a save from before there were texts opens with all that it had" {
   tab.visit("/")
   expect tab.is_visible("Next keys: C U, after 1 more line at 95%") and size_shown(tab).is_empty()
   expect tab.texts(css(".trouble")) == ["50% slower, 2 slips in 3 tries"]
-  expect tab.texts(css(".totals dd")) == ["61", "96%", "7"]
+  expect totals(tab) == ["61", "96%", "7"]
 }
 
 test "a text that can't be saved is still used" {
