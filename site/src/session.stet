@@ -8,6 +8,7 @@ import ./rules/costs
 import ./rules/events { Event }
 import ./rules/late_letter { LateLetter }
 import ./rules/lesson { Lesson }
+import ./rules/line_end
 import ./rules/own_text { OwnText }
 import ./rules/pairs { Pair }
 import ./rules/profile { Profile }
@@ -56,7 +57,7 @@ pub type Notice = too_early | awaits_enter | not_typed | too_different | new_key
 var notice: Notice? = none
 
 // A refusal only lasts until the next key. Other news gives way while the line waits for Enter.
-pub live hint: Notice? = if @typing.awaits_enter() and @notice != Notice.not_typed {
+pub live hint: Notice? = if line_end.awaits_enter(@typing) and @notice != Notice.not_typed {
   :awaits_enter
 } else {
   @notice
@@ -143,11 +144,11 @@ pub fn clear_refusal() {
 
 fn press(key: u8, now_ms: Size) {
   spec is_right = (old @typing.keys() + [key]).is_prefix_of(old @typing.line.bytes)
-  claim if not old @typing.is_ended_by(key) and (is_right or old @late is :nothing) {
+  claim if not line_end.is_ended_by(old @typing, key) and (is_right or old @late is :nothing) {
     @typing.history == old @typing.history + [Event.key(key, now_ms)]
   }
 
-  if @typing.is_ended_by(key) {
+  if line_end.is_ended_by(@typing, key) {
     to_come = late_letter.after(@typing, now_ms)
     finish(@typing)
     @late = to_come
@@ -160,7 +161,7 @@ fn press(key: u8, now_ms: Size) {
 }
 
 pub fn press_enter() {
-  if @typing.ended_by_enter() is some(ended) { return finish(ended) }
+  if line_end.ended_by_enter(@typing) is some(ended) { return finish(ended) }
   if not @typing.strokes.is_empty() { @notice = :too_early }
 }
 

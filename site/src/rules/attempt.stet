@@ -1,6 +1,5 @@
-// One line while it's being typed.
+// One line while it's being typed: its keys, their times, and the mistakes that were erased.
 import ./alignment { Copying, Spot, Step }
-import ./distance
 import ./events { Event }
 import ./misses { Miss, Reading }
 import ./stopwatch { Gap, Stopwatch }
@@ -73,6 +72,10 @@ pub spec fn Attempt.has_erased_nothing(self) -> Bool {
 pub fn Attempt.steps(self, is_finished: Bool = false) -> List<Step> {
   typed = @typed()
   Copying { line: @line.bytes, typed, is_finished }.align()
+}
+
+pub fn Attempt.mistakes_if_finished(self) -> Int {
+  @steps(is_finished: true).count(step => step.is_mistake())
 }
 
 pub fn Attempt.press(edit self, key: u8, now_ms: Size) {
@@ -178,151 +181,20 @@ pub fn Attempt.erased(self) -> List<Erased> {
   @erased_earlier + mistakes.filter(it => it.step.typed_at >= @strokes.size)
 }
 
-fn Attempt.is_full(self) -> Bool { @strokes.size >= @line.size + spare_keys }
+pub fn Attempt.is_full(self) -> Bool { @strokes.size >= @line.size + spare_keys }
 
-pub spec fn has_two_letters_at_each_end(line: [u8]) -> Bool {
-  line.size >= 2
-    and line[0] != ' '
-    and line[1] != ' '
-    and line[line.size - 2] != ' '
-    and line[line.size - 1] != ' '
-}
-
-// Whether a space now would be the one after the last word. Counting keys couldn't tell, since some
-// may have been skipped or doubled.
-pub fn Attempt.is_at_end(self) -> Bool {
-  claim if @keys() == @line.bytes { result }
-  claim if (@keys() + [' ']).is_prefix_of(@line.bytes) { not result }
-
-  claim if @keys().is_prefix_of(@line.bytes) and @strokes.size < @line.size - 1 { not result }
-
-  // After a skip, it's still the space after the last word that ends the line, and no earlier one.
-  claim if distance.lacks_one(@keys(), @line.bytes) and has_two_letters_at_each_end(@line.bytes) {
-    result
-  }
-
-  claim every skipped in 0..@line.size {
-    if (@keys() + [' ']).is_prefix_of(@line.bytes.without(skipped)) { not result }
-  }
-
-  // Two skips in the last word don't stop the line from ending, unless the copy is right so far.
-  claim if distance.lacks_two_of_last_word(@keys(), @line.bytes)
-      and not @keys().is_prefix_of(@line.bytes) {
-    result
-  }
-
-  (line, typed) = (concat([@line, " "]), concat([@typed(), " "]))
-  proof if typed.is_prefix_of(line) { distance.exact_copy_has_none(line, typed, false, 0) }
-  proof if @keys().is_prefix_of(line) {
-    distance.right_but_for_last_key_has_at_most_one(line, typed, 0)
-  }
-
-  prove every skipped in 0..@line.size {
-    if typed.is_prefix_of(line.without(skipped)) {
-      distance.fewest_mistakes(line, typed, false, 0, 0) <= 1
-    }
-  } by {
-    distance.one_skip_has_at_most_one(line, typed, false, skipped)
-  }
-
-  proof distance.skips_bound_mistakes(@line.bytes, @keys())
-  if @is_full() or @has_two_skips_in_last_word() { return true }
-
-  // A copy that's within two mistakes of the whole line may well be finished, whatever else it
-  // could be.
-  if has_words_to_come(@typed(), @line.bytes) and @mistakes_if_finished() > 2 { return false }
-  has_every_word(typed, line)
-    or alignment.reach(Copying { line, typed, is_finished: false }.align()) == line.size
-}
-
-pub fn Attempt.mistakes_if_finished(self) -> Int {
-  @steps(is_finished: true).count(step => step.is_mistake())
-}
-
-// An unfinished copy's alignment may explain these as well by stopping short of the line's end.
-fn Attempt.has_two_skips_in_last_word(self) -> Bool {
-  (line, typed) = (@line.bytes, @typed())
-  last_space = line.find_last(' ') else -1
-  typed.size == line.size - 2
-    and typed.starts_with(line[..last_space + 1])
-    and not line.starts_with(typed)
-    and @mistakes_if_finished() <= 2
-}
-
-// Whether the copy stops at an earlier word than the last, and is right but for a repeated word or
-// letters added to one. The alignment may take those keys for the words that are still to come.
-fn has_words_to_come(typed: [u8], line: [u8]) -> Bool {
-  (got, due) = (typed.split(' ').list(), line.split(' ').list())
-  for at, word in got[..min(got.size, due.size)] {
-    if word == due[at] { continue }
-    is_repeat = at > 0 and word == due[at - 1]
-    return (is_repeat and stops_short(got[at + 1..], due[at..]))
-      or (word.starts_with(due[at]) and stops_short(got[at + 1..], due[at + 1..]))
-  }
-
-  false
-}
-
-fn stops_short(got: [[u8]], due: [[u8]]) -> Bool { got.size < due.size and got == due[..got.size] }
-
-// Whether the copy's words are as long as the line's, give or take one key in all. With a hand on
-// the wrong keys, letters match by chance and the alignment loses its place, but this still shows.
-fn has_every_word(typed: [u8], line: [u8]) -> Bool {
-  if (typed.size - line.size).abs() > 1 { return false }
-  (got, due) = (typed.split(' ').list(), line.split(' ').list())
-  if got.size != due.size { return false }
-  List.filled_by(due.size, at => got[at].size - due[at].size).count(it => it != 0) <= 1
-}
-
-pub fn Attempt.is_ended_by(self, key: u8) -> Bool { key == ' ' and @is_at_end() }
-
-// The attempt that's to be scored, if Enter would end the line now.
-pub fn Attempt.ended_by_enter(take self) -> Attempt? {
-  // A copy that's right so far is never cut short. One that lacks only its last letter has a skip.
-  claim if (old @keys()).is_prefix_of(old @line.bytes) and old @strokes.size < old @line.size - 1 {
-    result is none
-  }
-
-  claim if old @is_ended_by(' ') { result is not none }
-
-  // Nothing is lost but spaces at the end.
-  claim if result is some(ended) {
-    ended.line == old @line
-      and ended.strokes.is_prefix_of(old @strokes)
-      and (old @strokes)[ended.strokes.size..].all(stroke => stroke.key == ' ')
-      and if old @has_erased_nothing() { ended.has_erased_nothing() }
-  }
-
-  if not @has_last_word() {
-    return if @is_at_end() { self } else { none }
-  }
-
-  @drop_last_spaces()
-  self
-}
-
-// Whether a space has followed the last word without ending the line.
-pub fn Attempt.awaits_enter(self) -> Bool { @strokes.last()?.key == ' ' and @has_last_word() }
-
-// Whether the copy's last word is the line's, and can't be an earlier word or the start of one.
-fn Attempt.has_last_word(self) -> Bool {
-  claim if result and @keys().is_prefix_of(@line.bytes) { @strokes.size == @line.size }
-
-  // With a space in front of every word, only the start of one can match.
-  (line, typed) = (concat([" ", @line]), concat([" ", without_last_spaces(@typed())]))
-  start = line.find_last(' ') else panic("a space was just put there")
-  typed.ends_with(line[start..]) and line.find_bytes(line[start..]) == start
-}
-
-fn without_last_spaces(keys: [u8]) -> [u8] {
+pub fn without_last_spaces(keys: [u8]) -> [u8] {
   last = keys.find_last_where(key => key != ' ') else return []
   keys[..=last]
 }
 
 // Leaves the spaces after the last word out of the copy, its speed and its erased mistakes.
-fn Attempt.drop_last_spaces(edit self) {
+pub fn Attempt.drop_last_spaces(edit self) {
   typed = @typed()
   kept = without_last_spaces(typed)
+
+  // The stopwatch may be running from one of those spaces. An Attempt claims that it only runs from
+  // the copy's last key, so it has to be stopped.
   @interrupt()
   @erased_earlier = @erased().filter(it => without_last_spaces(it.typed) != kept)
   @before_erasing = none

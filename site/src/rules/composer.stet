@@ -1,9 +1,9 @@
 // Writes a practice line around the pairs that need it.
 import random { Rng }
 import ./again { Again }
-import ./attempt
 import ./costs { Usage }
 import ./lesson { Lesson }
+import ./line_end
 import ./pairs { Pair }
 import ./records { Standing }
 import ./stock { Stock }
@@ -38,7 +38,7 @@ pub type Line {
   }
   // A space before the first letter is ignored, and one after the last ends the line. So if a word
   // at either end had just one letter, skipping it would go wrong.
-  claim attempt.has_two_letters_at_each_end(@text.bytes)
+  claim line_end.has_two_letters_at_each_end(@text.bytes)
 
 spec fn are_distinct(focus: [Pair]) -> Bool {
   every pair in focus { focus.count(it => it == pair) == 1 }
@@ -85,7 +85,7 @@ pub fn compose(
   while text.size < least_size or used.size < least_words {
     // Each word keeps what a Line claims.
     invariant every key in text.bytes { taught.has(key) }
-    invariant text.is_empty() or attempt.has_two_letters_at_each_end(text.bytes)
+    invariant text.is_empty() or line_end.has_two_letters_at_each_end(text.bytes)
     invariant text.size <= 67
       and (if used.is_empty() { text.is_empty() } else { text.size < 17 * used.size })
 

@@ -36,7 +36,7 @@ pub proof fn exact_copy_has_none(line: [u8], typed: [u8], is_finished: Bool, at:
   if at < typed.size { exact_copy_has_none(line, typed, is_finished, at + 1) }
 }
 
-pub proof fn right_but_for_last_key_has_at_most_one(line: [u8], typed: [u8], at: Int) {
+proof fn right_but_for_last_key_has_at_most_one(line: [u8], typed: [u8], at: Int) {
   require 0 <= at < typed.size and typed[..typed.size - 1].is_prefix_of(line)
   claim fewest_mistakes(line, typed, false, at, at) <= 1
   decreases typed.size - at
@@ -113,6 +113,30 @@ pub proof fn one_skip_has_at_most_one(line: [u8], typed: [u8], is_finished: Bool
   skip_adds_at_most_one(line, whole, is_finished, at, 0, 0)
 }
 
+// An unfinished copy has no mistake if it's right so far, and one at most if it's right but for its
+// last key or a skip.
+pub proof fn bound_mistakes_so_far(line: [u8], typed: [u8]) {
+  require typed.size > 0
+
+  spec mistakes = fewest_mistakes(line, typed, false, 0, 0)
+  claim if typed.is_prefix_of(line) { mistakes == 0 }
+  claim if typed[..typed.size - 1].is_prefix_of(line) { mistakes <= 1 }
+  claim every skipped in 0..line.size {
+    if typed.is_prefix_of(line.without(skipped)) { mistakes <= 1 }
+  }
+
+  if typed.is_prefix_of(line) { exact_copy_has_none(line, typed, false, 0) }
+  if typed[..typed.size - 1].is_prefix_of(line) {
+    right_but_for_last_key_has_at_most_one(line, typed, 0)
+  }
+
+  prove every skipped in 0..line.size {
+    if typed.is_prefix_of(line.without(skipped)) { mistakes <= 1 }
+  } by {
+    one_skip_has_at_most_one(line, typed, false, skipped)
+  }
+}
+
 pub spec fn lacks_two_of_last_word(typed: [u8], line: [u8]) -> Bool {
   any first in 0..line.size {
     not line[first..].has(' ')
@@ -121,9 +145,11 @@ pub spec fn lacks_two_of_last_word(typed: [u8], line: [u8]) -> Bool {
 }
 
 pub proof fn skips_bound_mistakes(line: [u8], typed: [u8]) {
+  claim if typed == line { fewest_mistakes(line, typed, true, 0, 0) == 0 }
   claim if lacks_one(typed, line) { fewest_mistakes(line, typed, true, 0, 0) <= 1 }
   claim if lacks_two_of_last_word(typed, line) { fewest_mistakes(line, typed, true, 0, 0) <= 2 }
 
+  exact_copy_has_none(line, line, true, 0)
   prove every skipped in 0..line.size {
     fewest_mistakes(line, line.without(skipped), true, 0, 0) <= 1
   } by {

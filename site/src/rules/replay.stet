@@ -5,6 +5,7 @@ import ./attempt { Attempt }
 import ./composer { Line }
 import ./distance
 import ./events { Event }
+import ./line_end
 import ./profile { Profile }
 import ./review
 
@@ -54,7 +55,7 @@ pub fn play(take typist: Profile, line: Line, history: [Event], last_key: LastKe
     prove events.keys(history)
       == events.keys(history[..at]) + events.keys([event]) + events.keys(history[at + 1..])
     match event {
-      :key(key, _) if typing.is_ended_by(key) => return none
+      :key(key, _) if line_end.is_ended_by(typing, key) => return none
       :key(key, at_ms) => typing.press(key, at_ms)
       :interruption => typing.interrupt()
       :erasure => panic("a replay has no erasures")
@@ -62,10 +63,10 @@ pub fn play(take typist: Profile, line: Line, history: [Event], last_key: LastKe
   }
 
   match last_key {
-    :space => if not typing.is_ended_by(' ') { return none }
+    :space => if not line_end.is_ended_by(typing, ' ') { return none }
     :enter => {
       typing.interrupt()
-      typing = try typing.ended_by_enter()
+      typing = try line_end.ended_by_enter(typing)
     }
   }
 
