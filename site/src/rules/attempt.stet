@@ -1,7 +1,7 @@
 // One line while it's being typed: its keys, their times, and the mistakes that were erased.
 import ./alignment { Copying, Spot, Step }
 import ./events { Event }
-import ./misses { Miss, Reading }
+import ./reading { Reading }
 import ./stopwatch { Gap, Stopwatch }
 
 // How far the typing may run past the line's length. It keeps a held key from slowing the page.
@@ -25,6 +25,7 @@ pub data Erased {
   step: Step,
   spot: Spot,
   culprit_at: Int?,
+  // Which word it was in can depend on later keys, so each answer is kept until the line ends.
   readings: List<Reading>,
   press_number: Int,
   typed: List<u8>,
@@ -138,7 +139,7 @@ fn Attempt.erasable_mistakes(self) -> List<Erased> {
       step,
       spot: step.spot(steps),
       culprit_at: step.culprit_at(steps),
-      readings: misses.readings(
+      readings: reading.all_of(
         Copying { line: @line.bytes, typed, is_finished: false },
         steps,
         step,
@@ -147,21 +148,6 @@ fn Attempt.erasable_mistakes(self) -> List<Erased> {
       typed: typed[..end],
     }
   })
-}
-
-// The word that a step of the finished copy missed.
-pub fn Attempt.miss_at(self, step: Step) -> Miss? {
-  typed = @typed()
-  word = try misses.word_missed(Copying { line: @line.bytes, typed, is_finished: true }, step)
-
-  // A skip at the line's end has no key after it.
-  Miss { word, press_number: @strokes.get(step.typed_at)?.press_number else @presses.size }
-}
-
-// The word that an erased mistake missed, given the finished copy's steps.
-pub fn Attempt.miss_of(self, mistake: Erased, steps: [Step]) -> Miss? {
-  word = try misses.word_erased(mistake.readings, @typed(), steps)
-  Miss { word, press_number: mistake.press_number }
 }
 
 // The typist has left, however briefly.

@@ -43,6 +43,8 @@ test missed_by {
   "shelf glad", "shelfkglad"   => ""
   "shelf", "shelfkgl<<<"       => "shelf"
   "shelf glad", "shelfglsd"    => "glad"
+  "shelf", "shelfgx<<"         => "shelf"
+  "shelf glad", "shelfgx<lad"  => "glad"
 }
 
 test "letters that are added to a word and erased miss that word alone" {

@@ -83,30 +83,11 @@ pub fn of(attempt: Attempt) -> Review {
     // Two mistakes at one spot are scored as one, but may be of different keys.
     culprits_at: steps.filter_map(it => it.culprit_at(steps))
       + erased.filter_map(it => it.culprit_at),
-    missed: words_missed(attempt, steps),
+    missed: misses.missed_words(attempt, steps),
     steps,
     words_a_minute: words_a_minute(attempt),
     history: attempt.history,
   }
-}
-
-fn words_missed(attempt: Attempt, steps: [Step]) -> List<Text> {
-  // The words are just those that a mistake was found in, whether it's left in or erased.
-  claim every word in result {
-    (any step in steps { step.is_mistake() and attempt.miss_at(step)?.word == word })
-      or any mistake in attempt.erased() { attempt.miss_of(mistake, steps)?.word == word }
-  }
-
-  claim every step in steps {
-    if attempt.miss_at(step) is some(miss) { result.has(miss.word) }
-  }
-
-  claim every mistake in attempt.erased() {
-    if attempt.miss_of(mistake, steps) is some(miss) { result.has(miss.word) }
-  }
-
-  left_in = steps.filter_map(it => attempt.miss_at(it))
-  misses.in_order(attempt.erased().filter_map(it => attempt.miss_of(it, steps)) + left_in)
 }
 
 // A mistake that's erased and then made again in the same place is still one mistake.
