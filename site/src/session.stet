@@ -143,12 +143,17 @@ pub fn clear_refusal() {
 }
 
 fn press(key: u8, now_ms: Size) {
+  // A key that doesn't end the line just joins the copy, unless it's the last line's late letter or
+  // puts that back. A key that's right is neither.
   spec is_right = (old @typing.keys() + [key]).is_prefix_of(old @typing.line.bytes)
-  claim if not line_end.is_ended_by(old @typing, key) and (is_right or old @late is :nothing) {
+  spec concerns_late_letter =
+    (old @late).may_drop(key, now_ms) or (old @late).may_put_back(old @typing, key)
+  claim if not line_end.is_ended_by(old @typing, key) and (is_right or not concerns_late_letter) {
     @typing.history == old @typing.history + [Event.key(key, now_ms)]
   }
 
   if line_end.is_ended_by(@typing, key) {
+    // `finish` replaces the copy and clears `late`, so this is found before it and set after it.
     to_come = late_letter.after(@typing, now_ms)
     finish(@typing)
     @late = to_come
