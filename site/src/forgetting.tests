@@ -137,6 +137,16 @@ test "forgetting leaves no times from a save that was cut short" {
   expect not is_saved_anywhere(tab, "gaps")
 }
 
+test "forgetting empties the page even while nothing can be saved" {
+  tab = open_tab("/")
+  tab.set_storage_full(true)
+  give_text(tab, "{eight_words} ".repeat(15))
+  copy_line(tab)
+  expect totals(tab)[2] == "1" and tab.is_visible(css(".text-size"))
+  forget_typing(tab)
+  expect totals(tab)[2] == "0" and not tab.is_visible(css(".text-size"))
+}
+
 // All that's in the browser, but for the random mark that other tabs follow.
 fn all_saves(tab: BrowserTab) -> List<(Text, Text?)> {
   TabStorageArea.all.flat_map(area => {
