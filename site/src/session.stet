@@ -21,7 +21,7 @@ part session/saves, session/lines, session/keys, session/hint, session/other_tab
 // event, which covers any that's added later.
 tested claim @typing.line == @line.text and @line.text.bytes.all(key => @typist.lesson.has(key))
 
-tested claim @line.again.all(word => @missed.words.has(word))
+tested claim @line.again.all(word => @due_back.words.has(word))
 
 // Every save goes through one of the functions below, as app.stet claims, and brings a new line.
 
@@ -42,7 +42,7 @@ pub fn choose_lesson(chosen: Lesson) {
 // Neither this nor `remove_text` writes to the saved times, slips, scores or keys.
 pub fn use_text(text: OwnText) {
   claim @line.lesson == @typist.lesson
-  claim @missed.words.is_empty() and @line.again.is_empty()
+  claim @due_back.words.is_empty() and @line.again.is_empty()
   claim before Storage.set(_, key, _) { key != "profile" }
 
   @saved_text.set(text)
@@ -51,7 +51,7 @@ pub fn use_text(text: OwnText) {
 
 pub fn remove_text() {
   claim @line.lesson == @typist.lesson
-  claim @missed.words.is_empty() and @line.again.is_empty()
+  claim @due_back.words.is_empty() and @line.again.is_empty()
   claim before Storage.set(_, key, _) { key != "profile" }
 
   erase_text()
@@ -60,7 +60,7 @@ pub fn remove_text() {
 
 pub fn forget() {
   claim @line.lesson == @typist.lesson
-  claim @missed.words.is_empty() and @line.again.is_empty()
+  claim @due_back.words.is_empty() and @line.again.is_empty()
 
   erase_profile()
   erase_text()

@@ -20,12 +20,12 @@ pub fn Again.learn(edit self, line: Review) {
   // A word is never kept once it's been typed rightly, and never added unless it was missed.
   claim if line.accuracy() >= 60 {
     every word in @words {
-      line.missed.has(word) or (old @words.has(word) and not line.has_word(word))
+      line.missed_words.has(word) or (old @words.has(word) and not line.has_word(word))
     }
   }
 
   // The line's two latest are kept, in order, and after any older one.
-  spec latest = line.missed[max(line.missed.size - 2, 0)..]
+  spec latest = line.missed_words[max(line.missed_words.size - 2, 0)..]
   claim if line.accuracy() >= 60 {
     latest.size <= @words.size and @words[@words.size - latest.size..] == latest
   }
@@ -34,6 +34,6 @@ pub fn Again.learn(edit self, line: Review) {
   claim every word in old @words { line.has_word(word) or @words.has(word) or @words.size == 2 }
 
   if not line.is_useful() { return }
-  all = @words.filter(word => not line.has_word(word)) + line.missed
+  all = @words.filter(word => not line.has_word(word)) + line.missed_words
   @words = all[max(all.size - words_kept, 0)..]
 }

@@ -60,10 +60,10 @@ pub fn compose(
   pinned: Pair?,
   seed: Int,
   usage: Usage? = none,
-  missed: Again = Again(),
+  due_back: Again = Again(),
 ) -> Line {
   claim result.lesson == supply.lesson
-  claim result.again == missed.words.filter(word => supply.words.has(word))
+  claim result.again == due_back.words.filter(word => supply.words.has(word))
 
   var rng = random.new(seed)
   (taught, words) = (supply.lesson, supply.words)
@@ -80,7 +80,7 @@ pub fn compose(
   )
 
   // A missed word waits if its keys have been taken away.
-  returning = missed.words.filter_map(word => words.find(word))
+  returning = due_back.words.filter_map(word => words.find(word))
   var text = "", used = List<Int>()
   while text.size < least_size or used.size < least_words {
     // Each word keeps what a Line claims.
@@ -177,10 +177,10 @@ type Aim = drill(Pair) | explore | fill
 
 // After the missed words the pairs take turns, and every fourth word explores, since new weaknesses
 // have to be found too.
-fn aim_of_word(position: Int, missed_count: Int, focus: [Pair]) -> Aim {
+fn aim_of_word(position: Int, returning_count: Int, focus: [Pair]) -> Aim {
   if position % 4 == 3 { return :explore }
   if focus.is_empty() { return :fill }
-  :drill(focus[(position - missed_count - position / 4) % focus.size])
+  :drill(focus[(position - returning_count - position / 4) % focus.size])
 }
 
 fn choose_word(offers: [Offer], used: [Int], aim: Aim, has_text: Bool, edit rng: Rng) -> Int {

@@ -93,12 +93,15 @@ fn lines_for(
   known: [Record],
   taught: Lesson = lesson.last,
   pinned: Pair? = none,
-  missed: Again = Again(),
+  due_back: Again = Again(),
 ) -> List<Line> {
   mine = own_text.read(text) catch _ { panic("the text was refused") }
   (supply, usage) = (stock.of(taught, text: mine), costs.usage_in(mine))
   standings = records.standings(among_steady(known))
-  List.filled_by(50, seed => compose(supply, standings, pinned, seed, usage: usage, missed: missed))
+  List.filled_by(
+    50,
+    seed => compose(supply, standings, pinned, seed, usage: usage, due_back: due_back),
+  )
 }
 
 fn times_in_focus(lines: [Line], letters: Str) -> Int {
@@ -219,7 +222,7 @@ test "missed words begin a line, come once in it, and make it no longer than it 
   longest = supply.words.filter(word => word.size == 9)
   choices: List<List<Text>> = [["desk"], ["shelf", "sake"], longest[..2]]
   for due in choices {
-    line = compose(supply, standings, none, seed, missed: after_missing(due))
+    line = compose(supply, standings, none, seed, due_back: after_missing(due))
     expect line.again == due and words_of(line)[..due.size] == due
     expect due.all(word => words_of(line).count(it => it == word) == 1)
     expect 44 <= line.text.size <= 53
@@ -232,7 +235,7 @@ test "a drill goes on after the missed words, and the fourth word still explores
 
   // Only "zigzag" has this pair, so a word that explores won't have it by chance.
   line =
-    compose(stock.of(lesson.last), [], typing.pair("gz"), each(0..5), missed: after_missing(due))
+    compose(stock.of(lesson.last), [], typing.pair("gz"), each(0..5), due_back: after_missing(due))
   expect line.again == due and focus_of(line) == ["gz"]
   for at, word in words_of(line) {
     expect word.contains("gz") == (at >= due.size and at % 4 != 3)
@@ -248,7 +251,7 @@ test "after two of the longest missed words, a line only names the pairs that it
   for line in lines_for(
     "{(due + others).join(" ")} ".repeat(20),
     weak,
-    missed: after_missing(due),
+    due_back: after_missing(due),
   ) {
     expect words_of(line)[..2] == due and line.text.size == 67
     expect focus_of(line) == [words_of(line)[2].first_bytes(2)]
@@ -256,6 +259,6 @@ test "after two of the longest missed words, a line only names the pairs that it
 }
 
 test "a missed word is left out while the lesson lacks its keys" {
-  line = compose(stock.of(:home), [], none, 1, missed: after_missing(["zoo", "desk"]))
+  line = compose(stock.of(:home), [], none, 1, due_back: after_missing(["zoo", "desk"]))
   expect line.again == ["desk"] and line.text.starts_with("desk ") and not line.text.contains("zoo")
 }

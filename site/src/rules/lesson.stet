@@ -24,13 +24,13 @@ pub fn Lesson.has(self, key: u8) -> Bool {
 }
 
 // The claims on a Line say why a word such as "a" won't do.
-type Word = Text where 2 <= it.size <= 16 and not it.bytes.has(' ')
+type BuiltInWord = Text where 2 <= it.size <= 16 and not it.bytes.has(' ')
 
 const word_list: [u8] = embed "words.txt"
 
-const vocabulary: List<Word> = word_list.words()
+const vocabulary: List<BuiltInWord> = word_list.words()
   .list()
-  .map(word => Word.of(word.utf8_lossy()) else panic("a word needs 2 to 16 letters"))
+  .map(word => BuiltInWord.of(word.utf8_lossy()) else panic("a word needs 2 to 16 letters"))
 
 pub fn Lesson.words(self) -> List<Text> {
   claim every word in result {

@@ -99,15 +99,15 @@ test "Enter ends a line whichever words were left out before its last" {
 }
 
 // These begin and end with each other, which is what could pass one for another.
-type Word = he | her | hers | she | others
-type Words = List<Word> where 1 <= it.size <= 4
+type Lookalike = he | her | hers | she | others
+type Lookalikes = List<Lookalike> where 1 <= it.size <= 4
 type Spaces = Int where 0 <= it <= 2
 
-fn spelled(words: [Word]) -> Text { words.map(word => word.name).join(" ") }
+fn spelled(words: [Lookalike]) -> Text { words.map(word => word.name).join(" ") }
 
 test "Enter ends just the lines that Space would, and those at a last word that's like no other" (
-  due: Words,
-  got: Words,
+  due: Lookalikes,
+  got: Lookalikes,
   spaces: Spaces,
 ) {
   expect_enter_rule(due, spelled(got) + " ".repeat(spaces))
@@ -117,7 +117,7 @@ test "Enter goes by what fitted in the copy" {
   expect_enter_rule([:her], each("others hers others others", "others hers she she her he"))
 }
 
-fn expect_enter_rule(due: [Word], keys: Str) {
+fn expect_enter_rule(due: [Lookalike], keys: Str) {
   line = spelled(due)
   fitted = keys.first_bytes(line.size + 20)
   last = due[due.size - 1].name
@@ -135,7 +135,7 @@ fn expect_enter_rule(due: [Word], keys: Str) {
 }
 
 // A copy that lacks only its last letter has a skip, and ends as it does at Space.
-test "Enter never ends a line early while the copy is right so far" (due: Words) {
+test "Enter never ends a line early while the copy is right so far" (due: Lookalikes) {
   line = spelled(due)
   for size in 0..line.size - 1 { expect at_enter(line, line.first_bytes(size)) is none }
 }
@@ -148,7 +148,7 @@ test "a word that's typed twice doesn't end the line early" {
 
 test "a word that's typed twice is extra keys, and misses nothing" {
   ended = review.of(attempt_at(eight_reordered, eight_reordered.replace("shelf", "shelf shelf")))
-  expect ended.accuracy() == 86 and ended.missed.is_empty()
+  expect ended.accuracy() == 86 and ended.missed_words.is_empty()
   expect ended.mistakes().map(it => it.kind) == List.filled(6, Kind.extra)
 }
 
@@ -177,7 +177,9 @@ test "after a repeated word or added letters, an earlier space only ends what's 
   expect_end_after_added_keys(line, ["s", "ed", "ing", "ness"])
 }
 
-test "so it does where the words are alike, or are the longest that there can be" (due: Words) {
+test "so it does where the words are alike, or are the longest that there can be" (
+  due: Lookalikes,
+) {
   expect_end_after_added_keys(spelled(due), ["r", "rs", "she"])
   expect_end_after_added_keys("misunderstanding {spelled(due)}", [])
 }
@@ -186,7 +188,7 @@ test "Space or Enter ends a line with two skips in its last word, unless it's ri
   keys = eight_words.replace("hedge", "hde")
   expect end_of(eight_words, keys) == keys.size
   ended = at_enter(eight_words, keys) else panic("Enter didn't end it")
-  expect ended.accuracy() == 95 and ended.missed == ["hedge"]
+  expect ended.accuracy() == 95 and ended.missed_words == ["hedge"]
   expect ended.mistakes().map(it => it.kind) == [:skipped, :skipped]
   expect at_enter(eight_words, eight_words.replace("hedge", "hed")) is none
 }
@@ -205,7 +207,7 @@ test "any two skips in the last word are all that's scored, and miss that word" 
       if line.starts_with(keys) {
         expect ended is none
       } else {
-        expect end_of(line, keys) == keys.size and ended?.missed.join(" ") == last
+        expect end_of(line, keys) == keys.size and ended?.missed_words.join(" ") == last
         expect ended?.mistakes().map(it => it.kind) == some(List.filled(2, Kind.skipped))
       }
     }

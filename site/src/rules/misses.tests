@@ -4,7 +4,9 @@ import ./review
 import ./samples { eight_reordered, eight_words }
 import ./typing { Slip, attempt_at, with_slip }
 
-fn missed_in(line: Str, keys: Str) -> Text { review.of(attempt_at(line, keys)).missed.join(" ") }
+fn missed_in(line: Str, keys: Str) -> Text {
+  review.of(attempt_at(line, keys)).missed_words.join(" ")
+}
 
 // The words that are missed if one part of the line is typed as these keys, and the rest rightly.
 fn missed_by(part: Str, keys: Str) -> Text {
@@ -77,7 +79,7 @@ test "leaving out a word misses only that one, even if it's mended" {
 // README.md gives this as a limit.
 test "an extra key at a word's end hides a skip of the next word's first letter" {
   mended = review.of(attempt_at(eight_words, eight_words.replace("glad field", "gladk i<field")))
-  expect mended.mistakes().map(it => it.kind) == [:extra] and mended.missed == ["glad"]
+  expect mended.mistakes().map(it => it.kind) == [:extra] and mended.missed_words == ["glad"]
   expect missed_by("glad field", "gladk ield") == "field"
 }
 

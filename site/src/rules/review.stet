@@ -18,7 +18,7 @@ pub type Review {
   // Where in the line the keys are that the mistakes count against, whether erased or left in.
   pub readonly culprits_at: List<Int>,
   // The words that had a mistake, whether erased or left in, with the latest last.
-  pub readonly missed: List<Text>,
+  pub readonly missed_words: List<Text>,
   pub readonly words_a_minute: Int?,
   pub readonly history: ProofOnly<List<Event>>,
 }
@@ -38,7 +38,7 @@ pub fn of(attempt: Attempt) -> Review {
 
   // A line with no mistake, erased or left in, misses no word.
   claim if attempt.erased().is_empty() and result.steps.all(step => not step.is_mistake()) {
-    result.missed.is_empty()
+    result.missed_words.is_empty()
   }
 
   // If none was erased, the mistakes are the fewest that explain the copy.
@@ -83,7 +83,7 @@ pub fn of(attempt: Attempt) -> Review {
     // Two mistakes at one spot are scored as one, but may be of different keys.
     culprits_at: steps.filter_map(it => it.culprit_at(steps))
       + erased.filter_map(it => it.culprit_at),
-    missed: misses.missed_words(attempt, steps),
+    missed_words: misses.missed_words(attempt, steps),
     steps,
     words_a_minute: words_a_minute(attempt),
     history: attempt.history,

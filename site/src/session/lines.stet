@@ -3,13 +3,15 @@ part of session
 
 // While a pair is pinned, every line works on it alone.
 pub var pinned: Pair? = none
-var missed = Again()
+
+// The missed words that are to begin a line.
+var due_back = Again()
 pub var line = compose_line()
 pub var last_review: Review? = none
 
 fn compose_line() -> Line {
   claim result.lesson == @typist.lesson
-  claim every word in result.again { @missed.words.has(word) }
+  claim every word in result.again { @due_back.words.has(word) }
 
   composer.compose(
     @supply,
@@ -17,7 +19,7 @@ fn compose_line() -> Line {
     @pinned,
     Random.below(1 << 30),
     usage: @usage,
-    missed: @missed,
+    due_back: @due_back,
   )
 }
 
@@ -32,16 +34,16 @@ pub fn next_line() {
 // A new line, with no missed words.
 fn start_afresh() {
   claim @line.lesson == @typist.lesson
-  claim @missed.words.is_empty() and @line.again.is_empty()
+  claim @due_back.words.is_empty() and @line.again.is_empty()
 
-  @missed = Again()
+  @due_back = Again()
   next_line()
 }
 
 // What every tab does at a forgetting, whichever of them it was asked for in.
 fn start_after_forgetting() {
   claim @line.lesson == @typist.lesson
-  claim @missed.words.is_empty() and @line.again.is_empty()
+  claim @due_back.words.is_empty() and @line.again.is_empty()
 
   @pinned = none
   start_afresh()
@@ -55,7 +57,7 @@ pub fn toggle_pin(pair: Pair) {
 fn finish(ended: Attempt) {
   finished = review.of(ended)
   lesson_before = @line.lesson
-  @missed.learn(finished)
+  @due_back.learn(finished)
   save_and_go_on(finished)
   if not finished.is_useful() { @notice = :too_different }
   if Int(@line.lesson) > Int(lesson_before) { @notice = :new_keys(@line.lesson) }

@@ -11,7 +11,7 @@ fn follow_keys_taken_away() {
 fn follow_text() { start_afresh() }
 
 fn follow_forgetting() {
-  claim @missed.words.is_empty() and @line.again.is_empty()
+  claim @due_back.words.is_empty() and @line.again.is_empty()
 
   // The new line mustn't be made from what was forgotten, whichever save this tab hears of first.
   read_saves_again()

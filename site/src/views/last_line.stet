@@ -4,16 +4,7 @@ import ../rules/alignment { Kind, Step }
 import ../rules/records
 import ../rules/review { Review, Timing }
 import ../rules/stopwatch { Gap }
-
-pub table mistake_name(kind: Kind) -> Str {
-  :correct  => "correct"
-  :swapped  => "swapped"
-  :doubled  => "doubled"
-  :neighbor => "neighboring key"
-  :skipped  => "skipped"
-  :wrong    => "wrong key"
-  :extra    => "extra key"
-}
+import ./wording { mistake_name }
 
 pub view LastLine(line: Review, usual: Gap?) {
   <section aria-label="Your last line">

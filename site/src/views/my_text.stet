@@ -1,9 +1,10 @@
 // The box where the typist gives something that he wrote.
 import icons { Icon }
 import widgets/dialog { AlertDialog }
-import ../rules/own_text { OwnText, Refusal }
+import ../rules/own_text { Refusal }
 import ../session
 import ./practice
+import ./wording { text_size }
 
 pub view MyText() {
   var is_open = false
@@ -43,7 +44,7 @@ view TextBox(on.close) {
         "pairs that cost you most. Only the words and their counts are saved, in this browser."
       </p>
       if session.has_text {
-        <p>"Your text has {size_of(session.my_text)}. A new one replaces it."</p>
+        <p>"Your text has {text_size(session.my_text)}. A new one replaces it."</p>
       }
       <label>
         "Something that you wrote"
@@ -74,10 +75,6 @@ view TextBox(on.close) {
       </footer>
     </form>
   </AlertDialog>
-}
-
-pub fn size_of(text: OwnText) -> Text {
-  "{text.word_count().with_commas()} words, {text.counts.size.with_commas()} different"
 }
 
 fn reason(refusal: Refusal) -> Text {

@@ -75,7 +75,7 @@ test "a tab that slept through a change of text follows it, and otherwise keeps 
   tab.show()
   expect shown_line(tab) == line
   tab.hide()
-  tab.store(:local, "text", json.encode(OwnText {}), is_heard: false)
+  tab.store(:local, "text", json.encode(own_text.OwnText {}), is_heard: false)
   tab.show()
   expect size_shown(tab).is_empty() and shown_line(tab) != line
 }

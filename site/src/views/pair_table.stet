@@ -4,8 +4,8 @@ import extra/data_table { DataTable }
 import ../rules/costs { Usage }
 import ../rules/pairs
 import ../rules/records { Standing }
-import ./habits { signed_percent }
 import ./weak_pairs { DrillButton }
+import ./wording { signed_percent }
 
 data PairRow {
   letters: Text,

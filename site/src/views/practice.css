@@ -38,7 +38,7 @@ footer { margin-top: 0.9rem; font-size: 0.85rem }
 }
 
 .done { color: var(--input) }
-.missed { color: var(--destructive); background: var(--destructive-soft) }
+.mistyped { color: var(--destructive); background: var(--destructive-soft) }
 
 .practice:focus-within .caret {
   background: color-mix(in oklab, var(--ink) 14%, transparent);

@@ -153,7 +153,7 @@ view Original() {
       <span
         class.done={at < @reach}
         class.caret={at == @reach}
-        class.missed={is_missed(@steps, at)}
+        class.mistyped={is_mistyped(@steps, at)}
         class.in-focus={session.line.is_in_focus(at)}
       >
         "{Char(key)}"
@@ -163,7 +163,7 @@ view Original() {
   </label>
 }
 
-fn is_missed(steps: [Step], at: Int) -> Bool {
+fn is_mistyped(steps: [Step], at: Int) -> Bool {
   steps.any(step => step.is_mistake() and 0 <= at - step.shown_at() < max(step.kind.of_line, 1))
 }
 

@@ -164,7 +164,7 @@ test "after a skipped letter, the caret keeps its place and just one letter is m
   tab = open_tab("/")
   line = shown_line(tab)
   type_keys(tab, line.bytes[1..20])
-  expect tab.count(css("#original .missed")) == 1
+  expect tab.count(css("#original .mistyped")) == 1
   expect tab.attribute(css("#original span:nth-child(21)"), "class")?.contains("caret") == true
   type_keys(tab, concat([line.bytes[20..], " "]))
   expect saved_profile(tab).scores[0].mistakes == [:skipped]
@@ -173,8 +173,8 @@ test "after a skipped letter, the caret keeps its place and just one letter is m
 test "an extra key before the first letter is marked at that letter" {
   tab = open_tab("/")
   type_keys(tab, concat(["1", shown_line(tab).bytes[..9]]))
-  expect tab.count(css("#original .missed")) == 1
-  expect tab.count(css("#original .missed:first-child")) == 1
+  expect tab.count(css("#original .mistyped")) == 1
+  expect tab.count(css("#original .mistyped:first-child")) == 1
 }
 
 test "each kind of slip is marked in the line, wherever it comes" {
@@ -187,7 +187,7 @@ test "each kind of slip is marked in the line, wherever it comes" {
     if keys == start { continue }  // It's a swap of a double letter.
     tab.press("escape")
     type_keys(tab, keys)
-    expect tab.count(css("#original .missed")) == if slip == :swap { 2 } else { 1 }
+    expect tab.count(css("#original .mistyped")) == if slip == :swap { 2 } else { 1 }
   }
 }
 

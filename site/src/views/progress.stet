@@ -1,7 +1,7 @@
 // Speed and mistakes over the recent lines.
 import ../rules/alignment { Kind }
 import ../rules/profile { Profile, Score }
-import ./last_line { mistake_name }
+import ./wording { mistake_name }
 
 const chart_width = 600
 const chart_height = 160

@@ -3,18 +3,18 @@ import widgets/tabs
 import ../rules/costs { Usage }
 import ../rules/profile { Profile }
 import ../session
-import ./habits { Habits }
 import ./pair_table { PairTable }
+import ./patterns { Patterns }
 import ./progress { Progress }
 
 table Report | title: Str {
-  habits     | "Patterns"
+  patterns   | "Patterns"
   pairs      | "Every pair"
   progress   | "Progress"
 }
 
 pub view Reports(typist: Profile, usage: Usage?) {
-  var shown = Report.habits
+  var shown = Report.patterns
 
   <section aria-label="Reports">
     <tabs.Tabs
@@ -31,7 +31,7 @@ pub view Reports(typist: Profile, usage: Usage?) {
         <p class="example badge warning">"These are an invented typist's results"</p>
       }
       match @shown {
-        :habits => <Habits typist={typist}/>
+        :patterns => <Patterns typist={typist}/>
         :pairs => <PairTable standings={typist.standings()} usage={usage}/>
         :progress => <Progress scores={typist.scores}/>
       }

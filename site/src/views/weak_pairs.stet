@@ -5,8 +5,8 @@ import ../rules/pairs { Pair }
 import ../rules/records { Standing }
 import ../session
 import ./diagram { Diagram }
-import ./my_text
 import ./practice
+import ./wording { text_size }
 
 pub view WeakPairs(taught: Lesson, standings: [Standing], usage: Usage?) {
   var pointed_at: Pair? = none
@@ -58,7 +58,7 @@ pub view WeakPairs(taught: Lesson, standings: [Standing], usage: Usage?) {
       }
       if session.has_text {
         <p class="caption">
-          "Your text has " <span class="text-size">{my_text.size_of(session.my_text)}</span> "."
+          "Your text has " <span class="text-size">{text_size(session.my_text)}</span> "."
         </p>
       } else {
         <p class="caption">

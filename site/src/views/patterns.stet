@@ -1,8 +1,9 @@
 // The patterns by finger, row and kind of movement.
 import ../rules/patterns { Pattern }
 import ../rules/profile { Profile }
+import ./wording { signed_percent }
 
-pub view Habits(typist: Profile) {
+pub view Patterns(typist: Profile) {
   live found = patterns.of(typist)
   live findings = patterns.findings(@found)
 
@@ -53,9 +54,4 @@ view Bar(label: Str, pattern: Pattern) {
     </span>
     <b>" {signed_percent(pattern.lag)}"</b>
   </div>
-}
-
-pub fn signed_percent(lag: Int?) -> Text {
-  percent = lag else return "–"
-  if percent > 0 { "+{percent}%" } else { "{percent}%" }
 }
