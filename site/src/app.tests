@@ -1,6 +1,9 @@
 // The page as a whole. Each subject has a file of its own, here or in views.
 import test_tabs { css, open_tab }
-import ./at_the_page { known_typist, open_with, saved_profile, shown_line, type_keys }
+import ./at_the_page {
+  copy_line, expect_again, has_again, known_typist, open_with, saved_profile, shown_line,
+  shown_words, type_keys, verdict,
+}
 import ./rules/profile { Profile }
 
 with test_tabs
@@ -19,6 +22,19 @@ test "a copied line is scored and saved, and another follows" {
   tab.reload()
   scores = saved_profile(tab).scores
   expect scores == [profile.Score { words_a_minute: 120, accuracy: 100, mistakes: [] }]
+}
+
+test "the README's example works as shown" {
+  set_time_limit(120s)
+  tab = open_tab("/")
+  for _ in 0..each(0..3) { tab.click("Another line") }
+  (line, first_word) = (shown_line(tab), shown_words(tab)[0])
+  type_keys(tab, concat([line.bytes[1..], " "]))
+  expect verdict(tab)[1..]
+    == [if line.size < 50 { "97% right" } else { "98% right" }, "1 × skipped"]
+  expect_again(tab, first_word)
+  copy_line(tab)
+  expect verdict(tab)[1..] == ["100% right"] and not has_again(tab)
 }
 
 test "a newcomer sees an example, which is never mixed with his own results" {

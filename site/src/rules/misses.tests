@@ -1,7 +1,9 @@
 import random { Rng }
+import ./composer
 import ./lesson
 import ./review
 import ./samples { eight_reordered, eight_words }
+import ./stock
 import ./typing { Slip, attempt_at, with_slip }
 
 fn missed_in(line: Str, keys: Str) -> Text {
@@ -120,6 +122,13 @@ test "a slip inside any word misses just that word, whether it's left in or eras
   var typed = copy words
   typed[index] = keys
   expect missed_in(words.join(" "), typed.join(" ")) == if is_run_on { "" } else { word }
+}
+
+// The README's example relies on this.
+test "skipping any first line's first letter misses just its first word" (seed: u32) {
+  set_time_limit(120s)
+  line = composer.compose(stock.of(lesson.first), [], none, seed).text
+  expect missed_in(line, line.bytes[1..].utf8_lossy()) == line.cut(' ').0
 }
 
 test "leaving out or doubling any space, or leaving out any word, misses no other word" (
